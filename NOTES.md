@@ -1,0 +1,20 @@
+# Notes
+
+## Open questions
+SPEC.md is a short brief. These are the readings that were chosen, for the owner to confirm.
+
+- **Are days real days?** No. Each game has its own calendar, and the player moves it on a week at a time.
+- **How full is "backfilled"?** Shipped ore never comes back, so a pit can't be filled to its old level. It's backfilled once it holds 30% of the tons of rock that were dug from it.
+- **Is "its saved topsoil" the plot's own?** Yes. Another plot's won't do, so a plot whose topsoil was thrown away can never be restored.
+- **Does "everything above it" include the neighbors, as a pit's slope would?** No, only the same plot. These pits are shallow.
+- **Is a dug block a sample?** No. Its real grade is reported, but estimates use boreholes alone.
+- **May a trainee play again?** Yes. A new game starts with no samples, though the trainee may remember the plateau.
+
+## Rules that must always hold
+1. No block is dug before everything above it is removed, and none is dug twice.
+2. Every ton goes to a recorded place. Nothing is made or lost, whether tons, alumina or silica.
+3. My estimates draw only on my own samples, and I learn nothing of the ground until a borehole's result is due or I've dug it.
+4. Land counts as restored only when it's backfilled and its own saved topsoil is on top.
+5. I'm paid for a ship's cargo if it meets the required grade, and only then.
+6. Everyone gets the same plateau, and nobody else can see or change my game.
+7. A week is played once, and what it reported never changes.
