@@ -1,0 +1,26 @@
+// What the blocks are made of. A Ground may be the real one, or only someone's estimate of it.
+import json { Json }
+import ./grid { Block, Plot, plot_count, rock_levels }
+
+pub type Hundredths = Decimal(2)
+pub type Percent = Hundredths where 0 <= it <= 100
+
+// A refinery wants much alumina and little silica.
+pub data Grade is Json { alumina: Percent, silica: Percent }
+
+pub const topsoil_grade = Grade { alumina: 15, silica: 40 }
+
+// The grades of one plot's rock, from level 1 down.
+pub type Core = [Grade; rock_levels]
+
+pub type Ground { cores: List<Core> } where cores.size == plot_count
+
+pub fn Ground.new(core_at: fn(Plot) -> Core) -> Ground {
+  Ground { cores: List.filled_by(plot_count, index => core_at(Plot { index })) }
+}
+
+pub fn Ground.core(self, plot: Plot) -> Core { @cores[plot.index] }
+
+pub fn Ground.grade(self, block: Block) -> Grade {
+  if block.level == 0 { topsoil_grade } else { @core(block.plot)[block.level - 1] }
+}
