@@ -1,9 +1,12 @@
 // Who may do what: a player may do anything with their own games, and nothing with anyone else's.
 // Handlers look inside rows only through these functions.
 
+import error
 import server/http
-import server/private_rows { Reader }
+import server/private_rows { Private, Reader }
 import server/saved_state { Tx }
+import ./game { Game }
+import ./state { State }
 
 // Who is asking. The field is private, so that handlers can't read a row themselves.
 pub check Viewer { reader: Reader }
@@ -25,3 +28,20 @@ pub fn Viewer.player(self) -> Str { @reader.owner }
 
 // The key of one of the viewer's games.
 pub fn Viewer.key(self, id: Str) -> (Text, Text) { (@player(), id) }
+
+// Returns none if the game is someone else's.
+pub fn read_game(viewer: Viewer, stored: Private<Game>) -> Game? {
+  claim if result is not none { stored.owner == viewer.reader.owner }
+
+  stored.read(viewer.reader)
+}
+
+// Someone else's game gets 404, as if it didn't exist.
+pub fn game(state: State, viewer: Viewer, id: Str) -> Game {
+  stored = error.found(state.games.get(viewer.key(id)))
+  error.found(read_game(viewer, stored))
+}
+
+pub fn save(edit state: State, viewer: Viewer, id: Str, take played: Game) {
+  state.games.put(viewer.key(id), Private(viewer.player(), played))
+}

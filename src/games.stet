@@ -1,13 +1,17 @@
 // The routes that start, list and delete games.
 import json { Json }
 import server/http { Created, Request, Response, SignedIn }
-import server/private_rows { Private }
 import server/verbs { Verbs }
 import ./access
 import ./game { Game }
 import ./state { database }
 
-pub fn add_routes(edit router: http.Router<Text>) { router.write("POST /games", start) }
+pub fn add_routes(edit router: http.Router<Text>) {
+  router.write("POST /games", start)
+  router.read("GET /games", list)
+  router.read("GET /games/:id", show)
+  router.write("DELETE /games/:id", delete)
+}
 
 data Summary is Json { id: Text, started: Moment }
 
@@ -16,7 +20,30 @@ fn summary(id: Str, game: Game) -> Summary { Summary { id, started: game.started
 fn start(caller: SignedIn<Text>, request: Request) -> Response {
   database.write(request, caller, (state, tx) => {
     (id, game) = (tx.new_id(), Game(tx.now))
-    state.games.insert(access.writer_for(tx).key(id), Private(tx.user_id, game))
+    access.save(edit state, access.writer_for(tx), id, game)
     Created(summary(id, game)).respond()
+  })
+}
+
+data Summaries is Json { games: List<Summary> }
+
+fn list(caller: SignedIn<Text>, request: Request) -> Summaries {
+  database.read(request, state => {
+    viewer = access.viewer_for(caller)
+    ids = state.games.all().under(viewer.player()).keys()
+    Summaries { games: ids.map(((_, id)) => summary(id, access.game(state, viewer, id))) }
+  })
+}
+
+fn show(caller: SignedIn<Text>, request: Request, id: Str) -> Summary {
+  database.read(request, state => summary(id, access.game(state, access.viewer_for(caller), id)))
+}
+
+fn delete(caller: SignedIn<Text>, request: Request, id: Str) -> Response {
+  database.write(request, caller, (state, tx) => {
+    viewer = access.writer_for(tx)
+    _ = access.game(state, viewer, id)  // This fails unless the viewer has such a game.
+    state.games.remove(viewer.key(id))
+    http.empty(204)
   })
 }

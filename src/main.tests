@@ -27,10 +27,30 @@ test "a game is started once for each idempotency key, even across a crash" with
   })
 }
 
+// Returns the new game's path.
+fn start_game(player: TestClient) -> Text {
+  id = player.post("/games", "").text_at("id")
+  "/games/{id}"
+}
+
+test "a player lists, reads and deletes their own games alone" with scenarios {
+  with_server(() => {
+    (ann, bo) = (sign_up("ann"), sign_up("bo"))
+    (first, second) = (start_game(ann), start_game(ann))
+    expect ann.get("/games").int_at("games.size") == 2
+    expect bo.get("/games").int_at("games.size") == 0
+    expect bo.get(first).status() == 404 and bo.delete(first).status() == 404
+
+    expect ann.delete(first).status() == 204
+    expect ann.get(first).status() == 404 and ann.get(second).status() == 200
+  })
+}
+
 // The tests that use this find each route by themselves. If one of them can't make a request work,
 // send that route one here.
 fn set_up_customer(name: Str) -> Customer {
   (owner, spare) = (sign_up(name), log_in(name))
+  _ = start_game(owner)
   Customer { people: [owner], leavers: [(spare, spare.new_request("POST", "/logout", ""))] }
 }
 
