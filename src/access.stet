@@ -2,16 +2,17 @@
 // Handlers look inside rows only through these functions.
 
 import error
-import server/http
+import server/http { Request, Response, SignedIn }
 import server/private_rows { Private, Reader }
 import server/saved_state { Tx }
 import ./game { Game }
-import ./state { State }
+import ./refusal { Refusal }
+import ./state { database, State }
 
 // Who is asking. The field is private, so that handlers can't read a row themselves.
 pub check Viewer { reader: Reader }
 
-pub fn viewer_for(caller: http.SignedIn<Text>) -> Viewer {
+pub fn viewer_for(caller: SignedIn<Text>) -> Viewer {
   claim result.reader.owner == caller.id
 
   Viewer { reader: private_rows.read_as(caller.id) }
@@ -44,4 +45,28 @@ pub fn game(state: State, viewer: Viewer, id: Str) -> Game {
 
 pub fn save(edit state: State, viewer: Viewer, id: Str, take played: Game) {
   state.games.put(viewer.key(id), Private(viewer.player(), played))
+}
+
+pub fn find_game(caller: SignedIn<Text>, id: Str) -> Game {
+  game(database.state(), viewer_for(caller), id)
+}
+
+// Edits one of the caller's games in a single change. If the game refuses, nothing is saved and the
+// caller gets 409.
+pub fn change_game(
+  caller: SignedIn<Text>,
+  request: Request,
+  id: Str,
+  change: pure fn(edit Game) -> Response fails Refusal,
+) -> Response {
+  database.write(request, caller, (state, tx) => {
+    viewer = writer_for(tx)
+    var played = game(state, viewer, id)
+    response = change(edit played) catch refusal {
+      fail error.conflict("{refusal.reason}", code: "{refusal}")
+    }
+
+    save(edit state, viewer, id, played)
+    response
+  })
 }

@@ -13,9 +13,12 @@ pub fn add_routes(edit router: http.Router<Text>) {
   router.write("DELETE /games/:id", delete)
 }
 
-data Summary is Json { id: Text, started: Moment }
+data Summary { id: Text, started: Moment, next_week: Int? }
+Summary is Json { writes_null = true }
 
-fn summary(id: Str, game: Game) -> Summary { Summary { id, started: game.started } }
+fn summary(id: Str, game: Game) -> Summary {
+  Summary { id, started: game.started, next_week: game.next_week() }
+}
 
 fn start(caller: SignedIn<Text>, request: Request) -> Response {
   database.write(request, caller, (state, tx) => {
@@ -35,9 +38,7 @@ fn list(caller: SignedIn<Text>, request: Request) -> Summaries {
   })
 }
 
-fn show(caller: SignedIn<Text>, request: Request, id: Str) -> Summary {
-  database.read(request, state => summary(id, access.game(state, access.viewer_for(caller), id)))
-}
+fn show(caller: SignedIn<Text>, id: Str) -> Summary { summary(id, access.find_game(caller, id)) }
 
 fn delete(caller: SignedIn<Text>, request: Request, id: Str) -> Response {
   database.write(request, caller, (state, tx) => {

@@ -12,8 +12,10 @@ import server/private_rows
 import server/saved_state
 import ./access
 import ./accounts
+import ./drilling
 import ./games
 import ./state { database }
+import ./weeks
 
 // A saved game can only be read for its player, once they've signed in or in a change that's made
 // for them. That takes this claim and those in access.stet.
@@ -22,6 +24,8 @@ claim never uses private_rows.read_as except [access.viewer_for, access.writer_f
 fn add_routes(edit router: http.Router<Text>) {
   accounts.add_routes(edit router)
   games.add_routes(edit router)
+  drilling.add_routes(edit router)
+  weeks.add_routes(edit router)
   router.health("/healthz", () => true)
 }
 

@@ -1,7 +1,8 @@
 // These tests run the real server on a simulated network, disk and clock.
+import json
 import server/access_test { Customer }
 import server/request_search
-import server/scenarios { TestClient, anonymous, as_user, day, kill, start, wait }
+import server/scenarios { Reply, TestClient, anonymous, as_user, day, kill, start, wait }
 
 fn with_server(scenario: fn()) { scenarios.run(main, scenario) }
 
@@ -46,11 +47,56 @@ test "a player lists, reads and deletes their own games alone" with scenarios {
   })
 }
 
+fn drill(player: TestClient, game: Str, plot: Str) -> Reply {
+  player.post("{game}/boreholes", json.object().put("plot", plot).finish())
+}
+
+fn play(player: TestClient, game: Str, week: Int) -> Reply {
+  player.post("{game}/weeks/{week}/play", "")
+}
+
+test "a borehole's result comes with the game's days, and is the same for everyone" with scenarios {
+  with_server(() => {
+    player = sign_up(each("ann", "bo"))
+    game = start_game(player)
+    expect drill(player, game, "C6").body
+      == `{"plot":"C6","drilled_on":1,"ready_on":4,"result":null}`
+    expect drill(player, game, "C6").text_at("error") == "already_drilled"
+    expect drill(player, game, "K1").status() == 400
+
+    wait(5 * day)
+    expect player.get("{game}/boreholes").json_at("boreholes.0.result") == "null"
+
+    _ = play(player, game, 1)
+    expect player.get("{game}/boreholes").json_at("boreholes.0.result.1")
+      == `{"level":2,"alumina":52.02,"silica":4.55}`
+  })
+}
+
+test "weeks are played in order, once each, until the rains" with scenarios {
+  with_server(() => {
+    ann = sign_up("ann")
+    game = start_game(ann)
+    expect play(ann, game, 2).text_at("error") == "week_not_reached"
+    for week in 1..=12 {
+      expect ann.get(game).int_at("next_week") == week
+      expect play(ann, game, week).status() == 204
+      expect play(ann, game, week).text_at("error") == "week_is_over"
+    }
+
+    expect ann.get(game).json_at("next_week") == "null"
+    expect play(ann, game, each(0, 13)).status() == 404
+    expect drill(ann, game, "A1").text_at("error") == "too_late_to_drill"
+  })
+}
+
 // The tests that use this find each route by themselves. If one of them can't make a request work,
 // send that route one here.
 fn set_up_customer(name: Str) -> Customer {
   (owner, spare) = (sign_up(name), log_in(name))
-  _ = start_game(owner)
+  game = start_game(owner)
+  _ = drill(owner, game, "C6")
+  _ = play(owner, game, 1)
   Customer { people: [owner], leavers: [(spare, spare.new_request("POST", "/logout", ""))] }
 }
 

@@ -45,7 +45,9 @@ const lenses = [
 
 const seed = 1958
 
-pub const real_ground = Ground(invent_core)
+const invented = Ground(invent_core)
+
+pub fn real_ground() -> Ground { invented }
 
 // This is 0 at the lens's center, and 1 at its edge.
 fn Lens.remoteness(self, plot: Plot) -> F64 {

@@ -1,0 +1,60 @@
+// One game's boreholes. A result isn't copied from the ground until it's due, so a saved game holds
+// nothing that its player may not see.
+import server/store
+import ./calendar { Day, days_per_week, season_days }
+import ./grid { Plot }
+import ./ground { Core, Ground }
+import ./refusal { Refusal }
+
+// The rig drills one hole a day, and the laboratory then takes this long.
+pub const lab_days = 3
+
+pub data Borehole { plot: Plot, drilled_on: Day, core: Core? }
+
+pub fn Borehole.ready_on(self) -> Int { @drilled_on + lab_days }
+
+pub type DaysPassed = Int where 0 <= it <= season_days
+
+pub type Survey { pub readonly days_passed: DaysPassed, pub readonly boreholes: List<Borehole> }
+  // A result is there once it's due, and never before.
+  claim every hole in @boreholes {
+    (hole.core is not none) == (hole.drilled_on + lab_days <= @days_passed)
+  }
+
+pub Survey is store.Row
+
+pub fn Survey.new() -> Survey { Survey { days_passed: 0, boreholes: [] } }
+
+// Books the rig's next free day.
+pub fn Survey.order(edit self, plot: Plot) -> Borehole {
+  claim @days_passed == old @days_passed
+  claim @boreholes == if succeeds { old @boreholes + [result] } else { old @boreholes }
+  claim if succeeds { result.plot == plot and result.drilled_on > @days_passed }
+
+  if @boreholes.any(hole => hole.plot == plot) { fail Refusal.already_drilled }
+  drilled_on = max(@days_passed, @boreholes.last()?.drilled_on else 0) + 1
+  if drilled_on + lab_days > season_days { fail Refusal.too_late_to_drill }
+
+  ordered = Borehole { plot, drilled_on, core: none }
+  @boreholes.push(ordered)
+  ordered
+}
+
+pub fn Survey.pass_week(edit self, real: Ground) {
+  require @days_passed + days_per_week <= season_days
+  claim @days_passed == old @days_passed + days_per_week
+
+  // Each hole stays where it was ordered, and its result is the real ground there.
+  claim @boreholes.size == (old @boreholes).size
+  claim every at, hole in @boreholes {
+    hole.plot == (old @boreholes)[at].plot
+      and (hole.core is none or hole.core == real.core(hole.plot))
+  }
+
+  today = @days_passed + days_per_week
+  @boreholes = @boreholes.map(hole => {
+    Borehole { ..hole, core: if hole.ready_on() <= today { real.core(hole.plot) } else { none } }
+  })
+
+  @days_passed = today
+}

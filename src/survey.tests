@@ -1,0 +1,33 @@
+import ./plateau { real_ground }
+
+test "the rig drills a hole a day, and each result takes three days more" {
+  var survey = Survey()
+  for index in 0..6 { expect survey.order(Plot { index }).drilled_on == index + 1 }
+  expect survey.boreholes.all(hole => hole.core is none)
+
+  survey.pass_week(real_ground())
+  expect survey.boreholes.map(hole => hole.core is not none)
+    == [true, true, true, true, false, false]
+  expect survey.boreholes[3].core == real_ground().core(Plot { index: 3 })
+
+  // The rig stood idle on day 7, and that day can't be booked now.
+  expect survey.order(Plot { index: 6 }).drilled_on == 8
+  survey.pass_week(real_ground())
+  expect survey.boreholes.all(hole => hole.core is not none)
+}
+
+test "a plot is drilled once" {
+  var survey = Survey()
+  _ = survey.order(Plot { index: 9 })
+  expect survey.order(Plot { index: 9 }) fails Refusal.already_drilled
+}
+
+test "a hole is refused if its result would come after the rains" {
+  var survey = Survey()
+  for _ in 0..11 { survey.pass_week(real_ground()) }
+  for index in 0..4 { _ = survey.order(Plot { index }) }
+  expect survey.order(Plot { index: 4 }) fails Refusal.too_late_to_drill
+
+  survey.pass_week(real_ground())
+  expect survey.boreholes.all(hole => hole.core is not none)
+}
