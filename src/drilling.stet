@@ -3,6 +3,7 @@ import json { Json }
 import server/http { Created, Request, Response, SignedIn }
 import server/verbs { Verbs }
 import ./access
+import ./estimate
 import ./grid { Plot }
 import ./ground { Core, Percent }
 import ./survey { Borehole }
@@ -10,6 +11,7 @@ import ./survey { Borehole }
 pub fn add_routes(edit router: http.Router<Text>) {
   router.write("POST /games/:id/boreholes", order_borehole)
   router.read("GET /games/:id/boreholes", list_boreholes)
+  router.read("GET /games/:id/estimates", list_estimates)
 }
 
 data LevelGrade { level: Int, alumina: Percent, silica: Percent }
@@ -46,4 +48,20 @@ data Boreholes is Json { boreholes: List<BoreholeView> }
 
 fn list_boreholes(caller: SignedIn<Text>, id: Str) -> Boreholes {
   Boreholes { boreholes: access.find_game(caller, id).survey.boreholes.map(borehole_view) }
+}
+
+// `nearest_sample` is a guide to how far the estimate can be trusted.
+data PlotEstimate { plot: Plot, nearest_sample: Plot, levels: List<LevelGrade> }
+data Estimates is Json { samples: Int, plots: List<PlotEstimate> }
+
+fn list_estimates(caller: SignedIn<Text>, id: Str) -> Estimates {
+  samples = access.find_game(caller, id).survey.samples()
+  estimated = estimate.ground_from(samples) else return Estimates { samples: 0, plots: [] }
+  plots = grid.all_plots().map(plot => {
+    nearest = samples.min_by(sample => sample.plot.distance_squared(plot))
+      else panic("an estimate has samples")
+    PlotEstimate { plot, nearest_sample: nearest.plot, levels: by_level(estimated.core(plot)) }
+  })
+
+  Estimates { samples: samples.size, plots }
 }

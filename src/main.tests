@@ -3,6 +3,7 @@ import json
 import server/access_test { Customer }
 import server/request_search
 import server/scenarios { Reply, TestClient, anonymous, as_user, day, kill, start, wait }
+import server/two_worlds
 
 fn with_server(scenario: fn()) { scenarios.run(main, scenario) }
 
@@ -70,6 +71,41 @@ test "a borehole's result comes with the game's days, and is the same for everyo
     _ = play(player, game, 1)
     expect player.get("{game}/boreholes").json_at("boreholes.0.result.1")
       == `{"level":2,"alumina":52.02,"silica":4.55}`
+  })
+}
+
+test "estimates draw only on the results that have come back to that game" with scenarios {
+  with_server(() => {
+    (ann, bo) = (sign_up("ann"), sign_up("bo"))
+    (game, other_game, bos_game) = (start_game(ann), start_game(ann), start_game(bo))
+    for plot in ["A1", "B1", "C1", "D1", "C6"] { _ = drill(ann, game, plot) }
+    expect ann.get("{game}/estimates").body == `{"samples":0,"plots":[]}`
+
+    // Ore is found at C6 in two other games, while this one's hole there is at the laboratory.
+    _ = play(ann, game, 1)
+    before = ann.get("{game}/estimates")
+    for (player, path) in [(ann, other_game), (bo, bos_game)] {
+      _ = drill(player, path, "C6")
+      _ = play(player, path, 1)
+      expect player.get("{path}/estimates").json_at("plots.0.levels.1.alumina") == "52.02"
+    }
+
+    expect ann.get("{game}/estimates").body == before.body
+    expect before.int_at("samples") == 4 and before.text_at("plots.52.nearest_sample") == "C1"
+    expect before.json_at("plots.52.levels.1.alumina") < "33"
+
+    _ = play(ann, game, 2)
+    expect ann.get("{game}/estimates").json_at("plots.52.levels.1.alumina") == "52.02"
+  })
+}
+
+// Ann drills in only one of two worlds. Then Bo and a guest try every route in both.
+test "nobody else can tell what Ann has drilled" with scenarios {
+  two_worlds.run(with_server, worlds => {
+    (ann, bo) = (sign_up("ann"), set_up_customer("bo").people[0])
+    game = start_game(ann)
+    _ = worlds.secretly(owner: ann, outsiders: [bo, anonymous()], () => drill(ann, game, "H7"))
+    _ = play(ann, game, 1)
   })
 }
 

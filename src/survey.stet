@@ -2,6 +2,7 @@
 // nothing that its player may not see.
 import server/store
 import ./calendar { Day, days_per_week, season_days }
+import ./estimate { Sample }
 import ./grid { Plot }
 import ./ground { Core, Ground }
 import ./refusal { Refusal }
@@ -58,3 +59,18 @@ pub fn Survey.pass_week(edit self, real: Ground) {
 
   @days_passed = today
 }
+
+// The results that have come back.
+pub fn Survey.samples(self) -> List<Sample> {
+  claim every sample in result {
+    any hole in @boreholes {
+      hole.plot == sample.plot
+        and hole.core == sample.core
+        and hole.drilled_on + lab_days <= @days_passed
+    }
+  }
+
+  @boreholes.filter_map(hole => Sample { plot: hole.plot, core: try hole.core })
+}
+
+pub fn Survey.estimated_ground(self) -> Ground? { estimate.ground_from(@samples()) }
