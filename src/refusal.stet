@@ -5,4 +5,11 @@ pub table Refusal   | reason: Literal {
   too_late_to_drill | "the result wouldn't come back before the rains"
   week_is_over      | "that week has already been played"
   week_not_reached  | "an earlier week has to be played first"
+  already_dug       | "that block has already been dug"
+  block_is_buried   | "something is still on top of that block"
+  no_such_route     | "nothing can be moved between those two places"
+  not_enough_there  | "there aren't that many tons there"
+  ship_not_at_berth | "that ship isn't at the berth that week"
+  ship_is_full      | "the ship hasn't room for that many tons"
+  pit_is_full       | "the pit hasn't room for that many tons"
 }

@@ -1,0 +1,93 @@
+// The state of the ground in one game, and the work that changes it. Whether work is allowed never
+// depends on a grade, so a refusal gives nothing away.
+import server/store
+import ./calendar { Week }
+import ./grid { Block, Plot, plot_count, rock_levels, rock_tons }
+import ./ground { Grade }
+import ./place { Place, is_route }
+import ./refusal { Refusal }
+import ./ships
+import ./stock { Move, Stock }
+
+// How many of a plot's blocks have been dug, counting its topsoil.
+pub type Depth = Int where 0 <= it <= rock_levels + 1
+
+pub type Mine { depths: [Depth; plot_count], pub readonly stock: Stock }
+  // In the ledger, each plot's blocks leave the ground from the top down, once each, and no
+  // block has left without an entry.
+  // allow(slow-guard): there are 80 plots, and a game's weeks have a limit on orders
+  claim every index, depth in @depths { is_top_down(@stock.ledger, index, depth) }
+
+pub Mine is store.Row
+
+spec fn is_top_down(ledger: [Move], index: Int, depth: Int) -> Bool {
+  levels = ledger.filter_map(move => if move.from is :block(dug) and dug.plot.index == index {
+    dug.level
+  } else {
+    none
+  })
+
+  levels.size == depth and every at, level in levels { level == at }
+}
+
+pub fn Mine.new() -> Mine { Mine { depths: [0; plot_count], stock: Stock() } }
+
+pub fn Mine.depth(self, plot: Plot) -> Depth { @depths[plot.index] }
+
+pub fn Mine.tons_at(self, at: Place) -> Int { @stock.held(at).tons }
+
+// The tons of rock that have come out of a plot.
+pub fn Mine.pit_size(self, plot: Plot) -> Int { max(@depth(plot) - 1, 0) * rock_tons }
+
+pub fn Mine.dig(edit self, week: Week, block: Block, grade: Grade, to: Place) {
+  // Nothing is on top of the block: no other block, no backfill and no replanted soil.
+  claim if succeeds {
+    (old self).depth(block.plot) == block.level
+      and @tons_at(:pit(block.plot)) == 0
+      and @tons_at(:field(block.plot)) == 0
+  }
+
+  claim if succeeds { @tons_at(to) == (old self).tons_at(to) + block.tons() }
+  claim if fails { identical(self, old self) }
+
+  if block.level < @depth(block.plot) { fail Refusal.already_dug }
+  if block.level > @depth(block.plot) or @is_covered(block.plot) { fail Refusal.block_is_buried }
+  @check_delivery(week, :block(block), to, block.tons())
+
+  @stock.receive(week, block, grade, to)
+  @depths[block.plot.index] += 1
+}
+
+// Moves rock or soil that's already been dug.
+pub fn Mine.haul(edit self, week: Week, from: Place, to: Place, tons: Int) {
+  require tons >= 1
+  claim if succeeds {
+    @tons_at(from) == (old self).tons_at(from) - tons
+      and @tons_at(to) == (old self).tons_at(to) + tons
+  }
+
+  claim if fails { identical(self, old self) }
+
+  if from is not :dump | :stockpile(_) { fail Refusal.no_such_route }
+  @check_delivery(week, from, to, tons)
+  if tons > @tons_at(from) { fail Refusal.not_enough_there }
+
+  @stock.transfer(week, from, to, tons)
+}
+
+fn Mine.is_covered(self, plot: Plot) -> Bool {
+  @tons_at(:pit(plot)) > 0 or @tons_at(:field(plot)) > 0
+}
+
+fn Mine.check_delivery(self, week: Week, from: Place, to: Place, tons: Int) {
+  if not is_route(from, to) { fail Refusal.no_such_route }
+  match to {
+    :ship(number) => {
+      ship = ships.numbered(number)
+      if ship.week != week { fail Refusal.ship_not_at_berth }
+      if tons > ship.tons - @tons_at(to) { fail Refusal.ship_is_full }
+    }
+    :pit(plot) => if tons > @pit_size(plot) - @tons_at(to) { fail Refusal.pit_is_full }
+    :block(_) | :topsoil(_) | :dump | :stockpile(_) | :field(_) => {}
+  }
+}
