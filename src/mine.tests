@@ -62,3 +62,49 @@ test "a ship is loaded in its week, from what a stockpile has, until it's full" 
   expect mine.haul(3, :ship(1), :stockpile(1), 1) fails Refusal.no_such_route
   expect mine.haul(3, :stockpile(1), :dump, 10_001) fails Refusal.not_enough_there
 }
+
+test "land is restored once it's backfilled and its own topsoil is on top" {
+  var mine = Mine()
+  expect not mine.is_restored(a1)
+  expect mine.replant(1, a1) fails Refusal.no_saved_topsoil
+
+  mine.open(a1, 3, :dump)
+  mine.haul(1, :dump, :pit(a1), 8_999)
+  expect mine.replant(1, a1) fails Refusal.not_backfilled
+
+  mine.haul(1, :dump, :pit(a1), 1)
+  expect not mine.is_restored(a1)
+  mine.replant(1, a1)
+  expect mine.is_restored(a1) and mine.tons_at(:topsoil(a1)) == 0
+}
+
+test "a plot whose topsoil was thrown away can't borrow any" {
+  var mine = Mine()
+  mine.dig(1, Block { plot: a1, level: 0 }, ore, :dump)
+  mine.open(b1, 0, :dump)
+  expect mine.replant(1, a1) fails Refusal.no_saved_topsoil
+  expect mine.haul(
+    1,
+    each<Place>(:dump, :topsoil(b1)),
+    :field(a1),
+    1_000,
+  ) fails Refusal.no_such_route
+}
+
+test "restored land is left alone" {
+  var mine = Mine()
+  mine.open(a1, each(0, 1), :dump)
+  mine.open(b1, 1, :dump)
+  if mine.backfill_needed(a1) > 0 { mine.haul(1, :dump, :pit(a1), 3_000) }
+  mine.replant(1, a1)
+
+  expect mine.replant(1, a1) fails Refusal.already_restored
+  expect mine.haul(1, :dump, :pit(a1), 1) fails Refusal.already_restored
+  expect mine.dig(1, Block { plot: b1, level: 2 }, ore, :pit(a1)) fails Refusal.already_restored
+  expect mine.dig(
+    1,
+    Block { plot: a1, level: mine.depth(a1) },
+    ore,
+    :dump,
+  ) fails Refusal.block_is_buried
+}

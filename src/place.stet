@@ -17,6 +17,12 @@ pub type Place =
   | field(Plot)  // topsoil that's been spread again
 
 pub fn is_route(from: Place, to: Place) -> Bool {
+  // A field gets nothing but the topsoil that was stripped from that same plot and saved.
+  claim if result and to is :field(plot) { from == :topsoil(plot) }
+  claim if result and to is :topsoil(plot) {
+    from is :block(dug) and dug.plot == plot and dug.level == 0
+  }
+
   match to {
     :block(_) => false
     :topsoil(plot) => from == :block(Block { plot, level: 0 })

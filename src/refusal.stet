@@ -12,4 +12,7 @@ pub table Refusal   | reason: Literal {
   ship_not_at_berth | "that ship isn't at the berth that week"
   ship_is_full      | "the ship hasn't room for that many tons"
   pit_is_full       | "the pit hasn't room for that many tons"
+  no_saved_topsoil  | "that plot's topsoil isn't saved"
+  not_backfilled    | "the pit needs more backfill first"
+  already_restored  | "that plot has already been replanted"
 }
