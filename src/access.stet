@@ -8,6 +8,7 @@ import server/saved_state { Tx }
 import ./game { Game }
 import ./refusal { Refusal }
 import ./state { database, State }
+import ./work { BadOrder }
 
 // Who is asking. The field is private, so that handlers can't read a row themselves.
 pub check Viewer { reader: Reader }
@@ -57,13 +58,19 @@ pub fn change_game(
   caller: SignedIn<Text>,
   request: Request,
   id: Str,
-  change: pure fn(edit Game) -> Response fails Refusal,
+  change: pure fn(edit Game) -> Response fails Refusal | BadOrder,
 ) -> Response {
   database.write(request, caller, (state, tx) => {
     viewer = writer_for(tx)
     var played = game(state, viewer, id)
-    response = change(edit played) catch refusal {
-      fail error.conflict("{refusal.reason}", code: "{refusal}")
+    response = change(edit played) catch failure {
+      fail match failure {
+        Refusal(refusal) => error.conflict("{refusal.reason}", code: "{refusal}")
+        BadOrder(bad) => error.conflict(
+          "week {bad.week}, order {bad.number}: {bad.refusal.reason}",
+          code: "{bad.refusal}",
+        )
+      }
     }
 
     save(edit state, viewer, id, played)

@@ -19,6 +19,9 @@ pub fn Ground.new(core_at: fn(Plot) -> Core) -> Ground {
   Ground { cores: List.filled_by(plot_count, index => core_at(Plot { index })) }
 }
 
+// Stands in for the real ground where only tons matter.
+pub const unknown = Ground(_ => [Grade { alumina: 0, silica: 0 }; rock_levels])
+
 pub fn Ground.core(self, plot: Plot) -> Core { @cores[plot.index] }
 
 pub fn Ground.grade(self, block: Block) -> Grade {

@@ -14,6 +14,7 @@ import ./access
 import ./accounts
 import ./drilling
 import ./games
+import ./planning
 import ./state { database }
 import ./weeks
 
@@ -25,6 +26,7 @@ fn add_routes(edit router: http.Router<Text>) {
   accounts.add_routes(edit router)
   games.add_routes(edit router)
   drilling.add_routes(edit router)
+  planning.add_routes(edit router)
   weeks.add_routes(edit router)
   router.health("/healthz", () => true)
 }

@@ -126,12 +126,75 @@ test "weeks are played in order, once each, until the rains" with scenarios {
   })
 }
 
+// Each plan is a week, and its orders as JSON.
+fn schedule(player: TestClient, game: Str, plans: [(Int, Str)]) -> Reply {
+  weeks = plans.map(((week, orders)) => "\{\"week\":{week},\"orders\":[{orders}]}").join(",")
+  player.patch("{game}/schedule", "\{\"weeks\":[{weeks}]}")
+}
+
+const strip_c6 = `{"do":"dig","plot":"C6","level":0,"to":"topsoil:C6"},{"do":"dig","plot":"C6","level":1,"to":"dump"}`
+const mine_c6 = `{"do":"dig","plot":"C6","level":2,"to":"stockpile:1"}`
+
+test "a schedule is accepted only if the whole rest of the season can be carried out"
+    with scenarios {
+  with_server(() => {
+    ann = sign_up("ann")
+    game = start_game(ann)
+    refused = schedule(ann, game, [(2, mine_c6)])
+    expect refused.status() == 409 and refused.text_at("error") == "block_is_buried"
+    expect refused.text_at("message") == "week 2, order 1: something is still on top of that block"
+
+    accepted = schedule(ann, game, [(2, mine_c6), (1, strip_c6)])
+    expect accepted.json_at("weeks.0.orders") == "[{strip_c6}]"
+    expect accepted.int_at("weeks.0.truck_tons") == 11_000
+
+    // Week 2 depends on week 1, so they can only be cleared together.
+    expect schedule(ann, game, [(1, "")]).text_at("error") == "block_is_buried"
+    expect ann.get("{game}/schedule").body == accepted.body
+    expect schedule(ann, game, [(1, ""), (2, "")]).int_at("weeks.1.orders.size") == 0
+  })
+}
+
+test "a week's work is done when it's played, and can't be rescheduled" with scenarios {
+  with_server(() => {
+    ann = sign_up("ann")
+    game = start_game(ann)
+    _ = schedule(ann, game, [(1, strip_c6)])
+    _ = play(ann, game, 1)
+    expect ann.get("{game}/schedule").int_at("weeks.0.week") == 2
+    expect schedule(ann, game, [(1, "")]).text_at("error") == "week_is_over"
+    expect schedule(ann, game, [(2, strip_c6)]).text_at("error") == "already_dug"
+    expect schedule(ann, game, [(2, mine_c6)]).status() == 200
+  })
+}
+
+test "a schedule that makes no sense gets 400" with scenarios {
+  with_server(() => {
+    ann = sign_up("ann")
+    game = start_game(ann)
+    for orders in [
+      `{"do":"blast","plot":"C6"}`,
+      `{"do":"dig","plot":"C6","level":6,"to":"dump"}`,
+      `{"do":"dig","plot":"C6","level":0}`,
+      `{"do":"dig","plot":"C6","level":0,"to":"river"}`,
+      `{"do":"haul","from":"dump","to":"stockpile:1","tons":0}`,
+    ] {
+      expect schedule(ann, game, [(1, orders)]).status() == 400
+    }
+
+    expect schedule(ann, game, [(1, List.filled(101, mine_c6).join(","))]).status() == 400
+    expect schedule(ann, game, [(1, ""), (1, strip_c6)]).status() == 400
+    expect schedule(ann, game, [(13, "")]).status() == 400
+  })
+}
+
 // The tests that use this find each route by themselves. If one of them can't make a request work,
 // send that route one here.
 fn set_up_customer(name: Str) -> Customer {
   (owner, spare) = (sign_up(name), log_in(name))
   game = start_game(owner)
   _ = drill(owner, game, "C6")
+  _ = schedule(owner, game, [(1, strip_c6), (2, mine_c6)])
   _ = play(owner, game, 1)
   Customer { people: [owner], leavers: [(spare, spare.new_request("POST", "/logout", ""))] }
 }

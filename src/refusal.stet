@@ -15,4 +15,5 @@ pub table Refusal   | reason: Literal {
   no_saved_topsoil  | "that plot's topsoil isn't saved"
   not_backfilled    | "the pit needs more backfill first"
   already_restored  | "that plot has already been replanted"
+  trucks_are_busy   | "the trucks can't move that many tons in one week"
 }

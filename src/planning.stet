@@ -1,0 +1,52 @@
+// The routes for scheduling the weeks ahead.
+import json { Json }
+import server/http { Request, Response, SignedIn }
+import server/verbs { Verbs }
+import ./access
+import ./game { Game, Plan }
+import ./work { Order }
+
+pub fn add_routes(edit router: http.Router<Text>) {
+  router.read("GET /games/:id/schedule", show_schedule)
+
+  // This has room for a whole season of full weeks.
+  router.with(http.Options { max_body: 262_144 }, group => {
+    group.write("PATCH /games/:id/schedule", change_schedule)
+  })
+}
+
+data WeekAhead { week: Int, orders: List<Order>, truck_tons: Int }
+data Schedule is Json { weeks: List<WeekAhead> }
+
+fn schedule_of(game: Game) -> Schedule {
+  weeks = game.plans.map(plan => {
+    WeekAhead {
+      week: plan.week,
+      orders: plan.orders,
+      truck_tons: plan.orders.sum(order => order.truck_tons()),
+    }
+  })
+
+  Schedule { weeks }
+}
+
+fn show_schedule(caller: SignedIn<Text>, id: Str) -> Schedule {
+  schedule_of(access.find_game(caller, id))
+}
+
+type NewPlans = List<Plan>
+  where Set.of(it.map(plan => plan.week)).size == it.size, "must name each week at most once"
+
+data ScheduleChange is Json { weeks: NewPlans }
+
+fn change_schedule(
+  caller: SignedIn<Text>,
+  request: Request,
+  id: Str,
+  change: ScheduleChange,
+) -> Response {
+  access.change_game(caller, request, id, game => {
+    game.reschedule(change.weeks)
+    http.json_of(200, schedule_of(game))
+  })
+}
