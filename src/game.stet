@@ -1,30 +1,43 @@
 // One trainee's dry season on the plateau.
 import server/store
 import ./calendar { Week, days_per_week, season_weeks }
-import ./grid { Plot }
-import ./ground { Ground }
+import ./grid { Block, Plot }
+import ./ground { Grade, Ground }
 import ./mine { Mine }
+import ./outcome { Outcome }
+import ./place { Place }
 import ./refusal { Refusal }
 import ./survey { Borehole, Survey }
 import ./work { Orders }
 
 pub data Plan { week: Week, orders: Orders }
 
+// `estimated` is what the player's samples suggested when the week began.
+pub data Dug { block: Block, to: Place, estimated: Grade?, actual: Grade }
+
+pub data Report { dug: List<Dug>, outcome: Outcome }
+
 pub type Game {
   pub readonly started: Moment,
   pub readonly survey: Survey,
   pub readonly mine: Mine,
-  pub readonly plans: List<Plan>,  // one for each week that's left, in order
+  pub readonly plans: List<Plan>,      // one for each week that's left, in order
+  pub readonly reports: List<Report>,  // one for each week that's been played
 }
+  claim @survey.days_passed == @reports.size * days_per_week
+  claim @reports.size + @plans.size == season_weeks
+  claim every at, plan in @plans { plan.week == @reports.size + at + 1 }
 
 pub Game is store.Row
 
 pub fn Game.new(now: Moment) -> Game {
   plans = List.filled_by(season_weeks, at => Plan { week: at + 1, orders: [] })
-  Game { started: now, survey: Survey(), mine: Mine(), plans }
+  Game { started: now, survey: Survey(), mine: Mine(), plans, reports: [] }
 }
 
-pub fn Game.weeks_played(self) -> Int { @survey.days_passed / days_per_week }
+pub fn Game.weeks_played(self) -> Int { @reports.size }
+
+pub fn Game.profit(self) -> Int { @reports.sum(report => report.outcome.money.total()) }
 
 // Returns none once the rains have come.
 pub fn Game.next_week(self) -> Week? { Week.of(@weeks_played() + 1) }
@@ -49,17 +62,27 @@ pub fn Game.reschedule(edit self, changes: [Plan]) {
 }
 
 // The player names the week, so that a request that's sent twice can't play two.
-pub fn Game.play(edit self, week: Week, real: Ground) {
+pub fn Game.play(edit self, week: Week, real: Ground) -> Report {
   claim succeeds == (week == (old self).weeks_played() + 1)
-  claim if succeeds { @weeks_played() == week } else { identical(self, old self) }
+  claim if succeeds { @reports == old @reports + [result] } else { identical(self, old self) }
 
   if week <= @weeks_played() { fail Refusal.week_is_over }
   if week != @next_week() { fail Refusal.week_not_reached }
 
+  estimated = @survey.estimated_ground()
   plan = @plans.remove(0)
-  work.carry_out(edit @mine, week, plan.orders, real) catch _ {
+  worked = outcome.work_week(edit @mine, week, plan.orders, @survey.boreholes, real) catch _ {
     panic("the schedule was rehearsed")
   }
 
+  dug = plan.orders.filter_map(order => {
+    :dig(dig) = order else return none
+    block = dig.block()
+    Dug { block, to: dig.to, estimated: estimated?.grade(block), actual: real.grade(block) }
+  })
+
+  report = Report { dug, outcome: worked }
+  @reports.push(report)
   @survey.pass_week(real)
+  report
 }

@@ -4,7 +4,9 @@ import server/http { Created, Request, Response, SignedIn }
 import server/verbs { Verbs }
 import ./access
 import ./game { Game }
+import ./outcome
 import ./state { database }
+import ./views { LandView }
 
 pub fn add_routes(edit router: http.Router<Text>) {
   router.write("POST /games", start)
@@ -13,11 +15,17 @@ pub fn add_routes(edit router: http.Router<Text>) {
   router.write("DELETE /games/:id", delete)
 }
 
-data Summary { id: Text, started: Moment, next_week: Int? }
+data Summary { id: Text, started: Moment, next_week: Int?, profit: Int, land: LandView }
 Summary is Json { writes_null = true }
 
 fn summary(id: Str, game: Game) -> Summary {
-  Summary { id, started: game.started, next_week: game.next_week() }
+  Summary {
+    id,
+    started: game.started,
+    next_week: game.next_week(),
+    profit: game.profit(),
+    land: views.land_view(outcome.land_of(game.mine)),
+  }
 }
 
 fn start(caller: SignedIn<Text>, request: Request) -> Response {

@@ -116,7 +116,7 @@ test "weeks are played in order, once each, until the rains" with scenarios {
     expect play(ann, game, 2).text_at("error") == "week_not_reached"
     for week in 1..=12 {
       expect ann.get(game).int_at("next_week") == week
-      expect play(ann, game, week).status() == 204
+      expect play(ann, game, week).status() == 200
       expect play(ann, game, week).text_at("error") == "week_is_over"
     }
 
@@ -185,6 +185,48 @@ test "a schedule that makes no sense gets 400" with scenarios {
     expect schedule(ann, game, [(1, List.filled(101, mine_c6).join(","))]).status() == 400
     expect schedule(ann, game, [(1, ""), (1, strip_c6)]).status() == 400
     expect schedule(ann, game, [(13, "")]).status() == 400
+  })
+}
+
+const load_ship_1 = `{"do":"haul","from":"stockpile:1","to":"ship:1","tons":10000}`
+
+const restore_c6 =
+  `{"do":"haul","from":"dump","to":"pit:C6","tons":6000},{"do":"replant","plot":"C6"}`
+
+test "each week reveals what was dug, what was earned and what land was restored" with scenarios {
+  with_server(() => {
+    ann = sign_up("ann")
+    game = start_game(ann)
+    _ = drill(ann, game, "H7")
+    _ = schedule(ann, game, [(1, strip_c6), (2, mine_c6), (3, "{load_ship_1},{restore_c6}")])
+    expect ann.get("{game}/weeks/1").status() == 404
+
+    // The borehole's result came during the week, too late to guide its digging.
+    first = play(ann, game, 1)
+    expect first.json_at("dug.1")
+      == `{"plot":"C6","level":1,"to":"dump","tons":10000,"estimated":null,"actual":{"alumina":38.47,"silica":4.72}}`
+    expect first.int_at("outcome.earned") == -20_000 - 11_000 * 4 - 100_000
+    expect first.json_at("outcome.land")
+      == `{"open_plots":1,"restored_plots":0,"restored_hectares":0.00}`
+
+    second = play(ann, game, 2)
+    expect second.json_at("dug.0.estimated") == `{"alumina":31.27,"silica":6.36}`
+    expect second.json_at("outcome.stockpiles.0")
+      == `{"place":"stockpile:1","tons":10000,"grade":{"alumina":52.02,"silica":4.55}}`
+
+    // The cargo has too much silica.
+    third = play(ann, game, 3)
+    expect third.json_at("outcome.sailing.is_on_grade") == "false"
+    expect third.json_at("outcome.money")
+      == `{"sales":0,"fines":-120000,"drilling":0,"digging":0,"hauling":-14000,"rail":-80000,"bonds_paid":0,"bonds_returned":100000}`
+    expect ann.get(game).json_at("land")
+      == `{"open_plots":0,"restored_plots":1,"restored_hectares":0.25}`
+    expect ann.get(game).int_at("profit") == -164_000 - 40_000 - 114_000
+
+    kill()
+    start([])
+    expect ann.get("{game}/weeks/1").body == first.body
+      and ann.get("{game}/weeks/3").body == third.body
   })
 }
 

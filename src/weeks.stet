@@ -1,17 +1,48 @@
-// The route that plays a week. No other module may use the real ground.
+// The routes that play a week and report on it. No other module may use the real ground.
+import error
+import json { Json }
 import server/http { Request, Response, SignedIn }
 import server/verbs { Verbs }
 import ./access
 import ./calendar { Week }
+import ./game { Report }
+import ./grid { Plot }
+import ./ground { Grade }
+import ./place { Place }
 import ./plateau
+import ./views { OutcomeView }
 
 pub fn add_routes(edit router: http.Router<Text>) {
   router.write("POST /games/:id/weeks/:week/play", play)
+  router.read("GET /games/:id/weeks/:week", show_report)
+}
+
+data DugView { plot: Plot, level: Int, to: Place, tons: Int, estimated: Grade?, actual: Grade }
+DugView is Json { writes_null = true }
+
+data ReportView is Json { week: Int, dug: List<DugView>, outcome: OutcomeView }
+
+fn report_view(week: Week, report: Report) -> ReportView {
+  dug = report.dug.map(each => {
+    DugView {
+      plot: each.block.plot,
+      level: each.block.level,
+      to: each.to,
+      tons: each.block.tons(),
+      estimated: each.estimated,
+      actual: each.actual,
+    }
+  })
+
+  ReportView { week, dug, outcome: views.outcome_view(report.outcome) }
 }
 
 fn play(caller: SignedIn<Text>, request: Request, id: Str, week: Week) -> Response {
   access.change_game(caller, request, id, game => {
-    game.play(week, plateau.real_ground())
-    http.empty(204)
+    http.json_of(200, report_view(week, game.play(week, plateau.real_ground())))
   })
+}
+
+fn show_report(caller: SignedIn<Text>, id: Str, week: Week) -> ReportView {
+  report_view(week, error.found(access.find_game(caller, id).reports.get(week - 1)))
 }

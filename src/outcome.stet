@@ -1,0 +1,111 @@
+// What a week's work comes to, in money and in land. Money is in whole dollars.
+import json { Json }
+import ./calendar { Week, week_of }
+import ./grid
+import ./ground { Ground }
+import ./material { Material }
+import ./mine { Mine }
+import ./place { stockpile_count }
+import ./ships { Sailing }
+import ./stock { Move }
+import ./survey { Borehole }
+import ./work { Order }
+
+// The bond is paid when a plot is stripped and returned when it's restored, so the mine loses it on
+// any land that's still open when the rains come.
+pub data Prices is Json {
+  borehole: Int,
+  dig_per_ton: Int,
+  haul_per_ton: Int,
+  rail_per_ton: Int,
+  bond_per_plot: Int,
+}
+
+pub const prices = Prices {
+  borehole: 20_000,
+  dig_per_ton: 4,
+  haul_per_ton: 2,
+  rail_per_ton: 8,
+  bond_per_plot: 100_000,
+}
+
+// Income is positive, and costs are negative.
+pub data Money is Json {
+  sales: Int,
+  fines: Int,
+  drilling: Int,
+  digging: Int,
+  hauling: Int,
+  rail: Int,
+  bonds_paid: Int,
+  bonds_returned: Int,
+}
+
+pub fn Money.total(self) -> Int {
+  Money { sales, fines, drilling, digging, hauling, rail, bonds_paid, bonds_returned } = self
+  sales + fines + drilling + digging + hauling + rail + bonds_paid + bonds_returned
+}
+
+// A plot is open from when it's stripped until it's restored.
+pub data Land { open_plots: Int, restored_plots: Int }
+
+pub fn land_of(mine: Mine) -> Land {
+  plots = grid.all_plots()
+  Land {
+    open_plots: plots.count(plot => mine.depth(plot) > 0 and not mine.is_restored(plot)),
+    restored_plots: plots.count(plot => mine.is_restored(plot)),
+  }
+}
+
+// The land and the stockpiles are as they stood at the end of the week.
+pub data Outcome { sailing: Sailing?, money: Money, land: Land, stockpiles: List<Material> }
+
+pub fn work_week(
+  edit mine: Mine,
+  week: Week,
+  orders: [Order],
+  boreholes: [Borehole],
+  ground: Ground,
+) -> Outcome {
+  // What's sold is what's aboard that week's ship.
+  claim if succeeds {
+    result.money.sales
+      == if ships.at_berth(week) is some(ship) {
+        ship.sail(mine.stock.held(:ship(ship.number))).paid
+      } else {
+        0
+      }
+  }
+
+  earlier_moves = mine.stock.ledger.size
+  work.carry_out(edit mine, week, orders, ground)
+  sailing = ships.at_berth(week).map(ship => ship.sail(mine.stock.held(:ship(ship.number))))
+
+  var money = Money {
+    sales: sailing?.paid else 0,
+    fines: -(sailing?.fine else 0),
+    drilling: -prices.borehole * boreholes.count(hole => week_of(hole.drilled_on) == week),
+    digging: 0,
+    hauling: 0,
+    rail: 0,
+    bonds_paid: 0,
+    bonds_returned: 0,
+  }
+
+  for move in mine.stock.ledger[earlier_moves..] { money.charge_for(move) }
+
+  stockpiles = List.filled_by(stockpile_count, at => mine.stock.held(:stockpile(at + 1)))
+  Outcome { sailing, money, land: land_of(mine), stockpiles }
+}
+
+fn Money.charge_for(edit self, move: Move) {
+  if move.from is :block(dug) {
+    @digging -= move.load.tons * prices.dig_per_ton
+    if dug.level == 0 { @bonds_paid -= prices.bond_per_plot }
+  } else if move.to is :ship(_) {
+    @rail -= move.load.tons * prices.rail_per_ton
+  } else {
+    @hauling -= move.load.tons * prices.haul_per_ton
+    if move.to is :field(_) { @bonds_returned += prices.bond_per_plot }
+  }
+}

@@ -1,0 +1,55 @@
+// The parts of replies that several routes share. Stored types aren't sent as they are, so that a
+// field that's added to one doesn't reach players by accident.
+import json { Json }
+import ./ground { Grade, Hundredths }
+import ./material { Material }
+import ./outcome { Land, Money, Outcome }
+import ./place { Place }
+
+pub data Holding { place: Place, tons: Int, grade: Grade? }
+
+pub fn holding(place: Place, held: Material) -> Holding {
+  Holding { place, tons: held.tons, grade: held.grade() }
+}
+
+pub data LandView { open_plots: Int, restored_plots: Int, restored_hectares: Hundredths }
+
+const hectares_per_plot: Hundredths = 0.25
+
+pub fn land_view(land: Land) -> LandView {
+  LandView {
+    open_plots: land.open_plots,
+    restored_plots: land.restored_plots,
+    restored_hectares: hectares_per_plot * land.restored_plots,
+  }
+}
+
+pub data SailingView { ship: Int, tons: Int, grade: Grade?, is_on_grade: Bool }
+
+pub data OutcomeView {
+  earned: Int,
+  money: Money,
+  sailing: SailingView?,
+  stockpiles: List<Holding>,
+  land: LandView,
+}
+
+pub OutcomeView is Json { writes_null = true }
+
+pub fn outcome_view(result: Outcome) -> OutcomeView {
+  OutcomeView {
+    earned: result.money.total(),
+    money: result.money,
+    sailing: result.sailing.map(sailing => SailingView {
+      ship: sailing.ship,
+      tons: sailing.cargo.tons,
+      grade: sailing.cargo.grade(),
+      is_on_grade: sailing.is_on_grade,
+    }),
+    stockpiles: List.filled_by(
+      result.stockpiles.size,
+      at => holding(:stockpile(at + 1), result.stockpiles[at]),
+    ),
+    land: land_view(result.land),
+  }
+}
