@@ -15,6 +15,7 @@ import ./accounts
 import ./drilling
 import ./games
 import ./planning
+import ./records
 import ./state { database }
 import ./weeks
 
@@ -28,6 +29,7 @@ fn add_routes(edit router: http.Router<Text>) {
   drilling.add_routes(edit router)
   planning.add_routes(edit router)
   weeks.add_routes(edit router)
+  records.add_routes(edit router)
   router.health("/healthz", () => true)
 }
 

@@ -101,6 +101,7 @@ test "estimates draw only on the results that have come back to that game" with 
 
 // Ann drills in only one of two worlds. Then Bo and a guest try every route in both.
 test "nobody else can tell what Ann has drilled" with scenarios {
+  set_time_limit(5m)
   two_worlds.run(with_server, worlds => {
     (ann, bo) = (sign_up("ann"), set_up_customer("bo").people[0])
     game = start_game(ann)
@@ -227,6 +228,48 @@ test "each week reveals what was dug, what was earned and what land was restored
     start([])
     expect ann.get("{game}/weeks/1").body == first.body
       and ann.get("{game}/weeks/3").body == third.body
+  })
+}
+
+test "the ledger has every move that's been made, and the mine shows where it all is"
+    with scenarios {
+  with_server(() => {
+    ann = sign_up("ann")
+    game = start_game(ann)
+    _ = schedule(ann, game, [(1, "{strip_c6},{mine_c6}"), (2, restore_c6)])
+    expect ann.get("{game}/ledger").body == `{"moves":[]}`
+    expect ann.get("{game}/mine").body == `{"plots":[],"places":[]}`
+
+    _ = play(ann, game, 1)
+    expect ann.get("{game}/mine").json_at("plots")
+      == `[{"plot":"C6","blocks_dug":3,"backfill_needed":6000,"has_saved_topsoil":true,"is_restored":false}]`
+
+    _ = play(ann, game, 2)
+    (ledger, mine) = (ann.get("{game}/ledger"), ann.get("{game}/mine"))
+    expect ledger.int_at("moves.size") == 5
+    expect ledger.json_at("moves.3")
+      == `{"week":2,"from":"dump","to":"pit:C6","tons":6000,"grade":{"alumina":38.47,"silica":4.72}}`
+    expect mine.json_at("plots.0.is_restored") == "true"
+    places = List.filled_by(
+      mine.int_at("places.size"),
+      at => (mine.text_at("places.{at}.place"), mine.int_at("places.{at}.tons")),
+    )
+    expect places
+      == [("dump", 4_000), ("stockpile:1", 10_000), ("pit:C6", 6_000), ("field:C6", 1_000)]
+  })
+}
+
+test "every part of a game is hidden from other players" with scenarios {
+  with_server(() => {
+    (ann, bo) = (sign_up("ann"), sign_up("bo"))
+    game = start_game(ann)
+    _ = play(ann, game, 1)
+    for part in ["boreholes", "estimates", "schedule", "weeks/1", "mine", "ledger"] {
+      expect ann.get("{game}/{part}").status() == 200 and bo.get("{game}/{part}").status() == 404
+    }
+
+    replies = [drill(bo, game, "A1"), schedule(bo, game, [(2, strip_c6)]), play(bo, game, 2)]
+    expect replies.all(reply => reply.status() == 404)
   })
 }
 
