@@ -61,6 +61,18 @@ pub fn Game.reschedule(edit self, changes: [Plan]) {
   @plans = plans
 }
 
+// How each of the plans would turn out if the estimates were right. Returns none if there are no
+// samples yet.
+pub fn Game.forecast(self) -> List<Outcome>? {
+  estimated = try @survey.estimated_ground()
+  var imagined = copy @mine, outcomes = List<Outcome>()
+  for plan in @plans {
+    outcomes.push(work_rehearsed(edit imagined, plan, @survey, estimated))
+  }
+
+  outcomes
+}
+
 // The player names the week, so that a request that's sent twice can't play two.
 pub fn Game.play(edit self, week: Week, real: Ground) -> Report {
   claim succeeds == (week == (old self).weeks_played() + 1)
@@ -71,9 +83,7 @@ pub fn Game.play(edit self, week: Week, real: Ground) -> Report {
 
   estimated = @survey.estimated_ground()
   plan = @plans.remove(0)
-  worked = outcome.work_week(edit @mine, week, plan.orders, @survey.boreholes, real) catch _ {
-    panic("the schedule was rehearsed")
-  }
+  worked = work_rehearsed(edit @mine, plan, @survey, real)
 
   dug = plan.orders.filter_map(order => {
     :dig(dig) = order else return none
@@ -85,4 +95,10 @@ pub fn Game.play(edit self, week: Week, real: Ground) -> Report {
   @reports.push(report)
   @survey.pass_week(real)
   report
+}
+
+fn work_rehearsed(edit worked: Mine, plan: Plan, drilled: Survey, assumed: Ground) -> Outcome {
+  outcome.work_week(edit worked, plan.week, plan.orders, drilled.boreholes, assumed) catch _ {
+    panic("a plan is only saved once it's been rehearsed")
+  }
 }

@@ -231,6 +231,30 @@ test "each week reveals what was dug, what was earned and what land was restored
   })
 }
 
+test "a forecast goes by the player's estimates, and not by the real ground" with scenarios {
+  with_server(() => {
+    ann = sign_up("ann")
+    game = start_game(ann)
+    _ = drill(ann, game, "H2")
+    planned = schedule(ann, game, [(2, "{strip_c6},{mine_c6}"), (3, load_ship_1)])
+    expect planned.json_at("weeks.1.forecast") == "null"
+
+    // C6 is really 52.02% alumina, but all that Ann knows is H2.
+    _ = play(ann, game, 1)
+    ahead = ann.get("{game}/schedule")
+    expect ahead.json_at("weeks.1.forecast.sailing")
+      == `{"ship":1,"tons":10000,"grade":{"alumina":42.92,"silica":1.42},"is_on_grade":false}`
+    expect ann.get("{game}/ledger").body == `{"moves":[]}`
+
+    // With a hole at C6 itself, the forecast is what then happens.
+    _ = drill(ann, game, "C6")
+    _ = schedule(ann, game, [(2, ""), (3, "{strip_c6},{mine_c6},{load_ship_1}")])
+    _ = play(ann, game, 2)
+    forecast = ann.get("{game}/schedule").json_at("weeks.0.forecast")
+    expect play(ann, game, 3).json_at("outcome") == forecast
+  })
+}
+
 test "the ledger has every move that's been made, and the mine shows where it all is"
     with scenarios {
   with_server(() => {

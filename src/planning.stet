@@ -4,6 +4,7 @@ import server/http { Request, Response, SignedIn }
 import server/verbs { Verbs }
 import ./access
 import ./game { Game, Plan }
+import ./views { OutcomeView }
 import ./work { Order }
 
 pub fn add_routes(edit router: http.Router<Text>) {
@@ -15,17 +16,22 @@ pub fn add_routes(edit router: http.Router<Text>) {
   })
 }
 
-data WeekAhead { week: Int, orders: List<Order>, truck_tons: Int }
+data WeekAhead { week: Int, orders: List<Order>, truck_tons: Int, forecast: OutcomeView? }
+WeekAhead is Json { writes_null = true }
+
 data Schedule is Json { weeks: List<WeekAhead> }
 
 fn schedule_of(game: Game) -> Schedule {
-  weeks = game.plans.map(plan => {
-    WeekAhead {
+  forecast = game.forecast()
+  var weeks = List<WeekAhead>()
+  for at, plan in game.plans {
+    weeks.push(WeekAhead {
       week: plan.week,
       orders: plan.orders,
       truck_tons: plan.orders.sum(order => order.truck_tons()),
-    }
-  })
+      forecast: forecast.map(outcomes => views.outcome_view(outcomes[at])),
+    })
+  }
 
   Schedule { weeks }
 }
