@@ -48,6 +48,13 @@ pub fn save(edit state: State, viewer: Viewer, id: Str, take played: Game) {
   state.games.put(viewer.key(id), Private(viewer.player(), played))
 }
 
+// Whether a change to one of the viewer's games left its past alone.
+pub fn keeps_history(viewer: Viewer, before: Private<Game>, after: Private<Game>) -> Bool {
+  before.read(viewer.reader) is some(earlier)
+    and after.read(viewer.reader) is some(later)
+    and later.continues(earlier)
+}
+
 pub fn find_game(caller: SignedIn<Text>, id: Str) -> Game {
   game(database.state(), viewer_for(caller), id)
 }

@@ -97,6 +97,13 @@ pub fn Game.play(edit self, week: Week, real: Ground) -> Report {
   report
 }
 
+// Whether this game has all that `earlier` had reported and recorded, unchanged.
+pub fn Game.continues(self, earlier: Game) -> Bool {
+  @reports.first_items(earlier.reports.size) == earlier.reports[..]
+    and @mine.stock.ledger.first_items(earlier.mine.stock.ledger.size)
+      == earlier.mine.stock.ledger[..]
+}
+
 fn work_rehearsed(edit worked: Mine, plan: Plan, drilled: Survey, assumed: Ground) -> Outcome {
   outcome.work_week(edit worked, plan.week, plan.orders, drilled.boreholes, assumed) catch _ {
     panic("a plan is only saved once it's been rehearsed")

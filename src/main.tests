@@ -1,5 +1,6 @@
 // These tests run the real server on a simulated network, disk and clock.
 import json
+import tasks
 import server/access_test { Customer }
 import server/request_search
 import server/scenarios { Reply, TestClient, anonymous, as_user, day, kill, start, wait }
@@ -280,6 +281,43 @@ test "the ledger has every move that's been made, and the mine shows where it al
     )
     expect places
       == [("dump", 4_000), ("stockpile:1", 10_000), ("pit:C6", 6_000), ("field:C6", 1_000)]
+  })
+}
+
+test "when requests race, a week is played once and the rig is never booked twice" with scenarios {
+  with_server(() => {
+    ann = sign_up("ann")
+    game = start_game(ann)
+    _ = schedule(ann, game, [(1, strip_c6)])
+    replies = simulate(only: [], () => tasks.map_index(5, at => match at {
+      0 | 1 => play(ann, game, 1)
+      2 => schedule(ann, game, [(1, "{strip_c6},{mine_c6}")])
+      else => drill(ann, game, "A{at}")
+    }))
+
+    expect [replies[0].status(), replies[1].status()].sorted() == [200, 409]
+    expect ann.get("{game}/ledger").int_at("moves.size")
+      == if replies[2].status() == 200 { 3 } else { 2 }
+    expect replies[3].int_at("drilled_on") != replies[4].int_at("drilled_on")
+    expect ann.get("{game}/boreholes").int_at("boreholes.size") == 2
+  })
+}
+
+// This runs with a crash, a power loss, a full disk or a failed sync at each step in turn.
+test "whatever fails, a week that was reported is kept, and a retry doesn't dig twice"
+    with scenarios {
+  with_server(() => {
+    ann = sign_up("ann")
+    game = start_game(ann)
+    _ = schedule(ann, game, [(1, strip_c6), (2, mine_c6)])
+    reply = simulate(() => play(ann, game, 1))
+    if reply.end is :status(200) { expect ann.get("{game}/weeks/1").body == reply.body }
+
+    was_played = ann.get(game).int_at("next_week") == 2
+    expect ann.get("{game}/ledger").int_at("moves.size") == if was_played { 2 } else { 0 }
+    expect play(ann, game, 1).status() == if was_played { 409 } else { 200 }
+    expect ann.get("{game}/ledger").int_at("moves.size") == 2
+    expect ann.get(game).int_at("profit") == -144_000
   })
 }
 

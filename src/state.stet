@@ -2,6 +2,7 @@
 import server/private_rows { Private }
 import server/saved_state { Tx }
 import server/store
+import ./access
 import ./game { Game }
 
 const max_games = 100
@@ -30,6 +31,16 @@ pub State is saved_state.Stored {
 
     true_owner = games.all_new_values(before.games, row => row.owner, id => id == tx.user_id)
     tx.guard_rule("a game belongs to the player who started it", true_owner)
+
+    viewer = access.writer_for(tx)
+    past_is_fixed = games.all_changes(
+      before.games,
+      (_, old_row, new_row) => match (old_row, new_row) {
+        (some(earlier), some(later)) => access.keeps_history(viewer, earlier, later)
+        else => true
+      },
+    )
+    tx.guard_rule("a week that's been played never changes", past_is_fixed)
 
     tx.guard_rule(
       "a player has at most 100 games",

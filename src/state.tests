@@ -1,5 +1,7 @@
 // These tests break each rule in `State.rules` on purpose. The routes never do, so nothing else
 // would notice if a rule were weakened or removed.
+import ./grid { Plot }
+import ./ground
 
 // Returns whether the rules let `user_id` make this edit, starting from a State in which Ann has
 // one game.
@@ -25,6 +27,25 @@ test "a player can change only their own games" {
 test "a game belongs to the player who started it" {
   row = Private("ann", Game(Moment.epoch()))
   expect not is_allowed("bo", state => state.games.insert(("bo", "1"), row))
+}
+
+test "a week that's been played never changes" {
+  var played = Game(Moment.epoch())
+  _ = played.play(1, ground.unknown)
+  var before = State {}
+  before.games.put(("ann", "0"), Private("ann", played))
+
+  var advanced = copy played, replayed = Game(Moment.epoch())
+  _ = advanced.play(2, ground.unknown)
+  _ = replayed.order_borehole(Plot { index: 0 })
+  _ = replayed.play(1, ground.unknown)
+
+  for (next, is_kept) in [(advanced, true), (replayed, false), (Game(Moment.epoch()), false)] {
+    var after = copy before, tx = saved_state.fake_tx("ann", Moment.epoch())
+    after.games.put(("ann", "0"), Private("ann", next))
+    saved_state.run_rules(before, after, edit tx)
+    expect (tx.broken_rule is none) == is_kept
+  }
 }
 
 test "a player has at most 100 games" {
