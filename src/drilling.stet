@@ -6,12 +6,14 @@ import ./access
 import ./estimate
 import ./grid { Plot }
 import ./ground { Core, Percent }
+import ./map
 import ./survey { Borehole }
 
 pub fn add_routes(edit router: http.Router<Text>) {
   router.write("POST /games/:id/boreholes", order_borehole)
   router.read("GET /games/:id/boreholes", list_boreholes)
   router.read("GET /games/:id/estimates", list_estimates)
+  router.read("GET /games/:id/map", show_map)
 }
 
 data LevelGrade { level: Int, alumina: Percent, silica: Percent }
@@ -64,4 +66,8 @@ fn list_estimates(caller: SignedIn<Text>, id: Str) -> Estimates {
   })
 
   Estimates { samples: samples.size, plots }
+}
+
+fn show_map(caller: SignedIn<Text>, id: Str) -> Response {
+  http.text(200, map.draw(access.find_game(caller, id)))
 }

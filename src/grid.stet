@@ -26,8 +26,10 @@ pub fn Plot.distance_squared(self, other: Plot) -> Int {
   across * across + down * down
 }
 
+pub fn column_letter(column: Int) -> Char { Char(u8('A' + column)) }
+
 pub Plot is Shown {
-  fn text(self) -> Text { "{Char(u8('A' + @column()))}{@row() + 1}" }
+  fn text(self) -> Text { "{column_letter(@column())}{@row() + 1}" }
 }
 
 pub Plot is FromText {

@@ -12,6 +12,7 @@ import server/private_rows
 import server/saved_state
 import ./access
 import ./accounts
+import ./briefing
 import ./drilling
 import ./games
 import ./planning
@@ -25,6 +26,7 @@ claim never uses private_rows.read_as except [access.viewer_for, access.writer_f
 
 fn add_routes(edit router: http.Router<Text>) {
   accounts.add_routes(edit router)
+  briefing.add_routes(edit router)
   games.add_routes(edit router)
   drilling.add_routes(edit router)
   planning.add_routes(edit router)

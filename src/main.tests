@@ -256,6 +256,34 @@ test "a forecast goes by the player's estimates, and not by the real ground" wit
   })
 }
 
+test "anyone can read the briefing" with scenarios {
+  with_server(() => {
+    told = anonymous().get("/briefing")
+    expect told.int_at("truck_tons_per_week") == 65_000 and told.int_at("ships.size") == 5
+    expect told.json_at("ships.0")
+      == `{"number":1,"week":3,"tons":40000,"min_alumina":45.00,"max_silica":3.50,"price_per_ton":24}`
+  })
+}
+
+test "the map shows estimated ore, boreholes, pits and restored land" with scenarios {
+  with_server(() => {
+    ann = sign_up("ann")
+    game = start_game(ann)
+    for plot in ["A6", "J6"] { _ = drill(ann, game, plot) }
+    _ = schedule(ann, game, [(1, "{strip_c6},{mine_c6}"), (2, restore_c6)])
+    expect ann.get("{game}/map").body.lines()[6]
+      == "6   ?+   ?    ?    ?    ?    ?    ?    ?    ?    ?+"
+
+    _ = play(ann, game, 1)
+    expect ann.get("{game}/map").body.lines()[6]
+      == "6   2*   2   [1]   2    .    .    .    .    .    .*"
+
+    _ = play(ann, game, 2)
+    expect ann.get("{game}/map").body.lines()[6]
+      == "6   2*   2   farm  2    .    .    .    .    .    .*"
+  })
+}
+
 test "the ledger has every move that's been made, and the mine shows where it all is"
     with scenarios {
   with_server(() => {
@@ -326,7 +354,7 @@ test "every part of a game is hidden from other players" with scenarios {
     (ann, bo) = (sign_up("ann"), sign_up("bo"))
     game = start_game(ann)
     _ = play(ann, game, 1)
-    for part in ["boreholes", "estimates", "schedule", "weeks/1", "mine", "ledger"] {
+    for part in ["boreholes", "estimates", "map", "schedule", "weeks/1", "mine", "ledger"] {
       expect ann.get("{game}/{part}").status() == 200 and bo.get("{game}/{part}").status() == 404
     }
 
