@@ -1,0 +1,222 @@
+// Plays the built server: one season that's won outright, and one that's as large as the limits
+// allow. Both have to be there after a kill.
+//
+// This starts in an empty folder, with the program's path in PROGRAM and its address in URL.
+import exec
+import json { Json }
+import settings
+import unix
+import web
+
+data Login is Json { name: Text, password: Text }
+data Joined is Json { token: Text }
+data Borehole is Json { plot: Text }
+
+data Dig { plot: Text, level: Int, to: Text }
+data Haul { from: Text, to: Text, tons: Int }
+data Replant { plot: Text }
+type Order = dig(Dig) | haul(Haul) | replant(Replant)
+Order is Json { tag = :member("do") }
+
+data Plan { week: Int, orders: List<Order> }
+data Schedule is Json { weeks: List<Plan> }
+
+data Ship { number: Int, week: Int, tons: Int }
+data Briefing is Json { truck_tons_per_week: Int, ships: List<Ship> }
+data Land { open_plots: Int, restored_plots: Int }
+data Game is Json { id: Text, profit: Int, land: Land }
+data Games is Json { games: List<Game> }
+data Sailing { is_on_grade: Bool }
+data Outcome { sailing: Sailing? }
+data Report is Json { outcome: Outcome }
+data Pit { plot: Text, blocks_dug: Int, backfill_needed: Int, is_restored: Bool }
+data Holding { place: Text, tons: Int }
+data Mine is Json { plots: List<Pit>, places: List<Holding> }
+data Ledger is Json { moves: List<Haul> }
+data Estimates is Json { samples: Int }
+
+// A solution, which spoils the game: each plot to mine, and how many blocks of waste lie on its
+// three of ore.
+const solution: List<(Text, Int)> = [
+  ("H3", 1),
+  ("C7", 1),
+  ("I2", 1),
+  ("B5", 1),
+  ("I3", 1),
+  ("C6", 1),
+  ("I4", 1),
+  ("B6", 1),
+  ("H7", 2),
+  ("I7", 2),
+  ("H8", 2),
+  ("I8", 2),
+]
+
+fn ensure(holds: Bool, what: Str) {
+  if not holds { panic("expected that {what}") }
+}
+
+fn start() -> exec.Child {
+  program = settings.program("PROGRAM") else panic("PROGRAM isn't set")
+  options = exec.Start { output: :pipe, overrides: exec.any_environment() }
+  :started(server) = exec.start(program, options) else panic("the server didn't start")
+  if Exec.stream(server, :output)?.next() is none { panic("the server didn't start") }
+  server
+}
+
+// Returns its id.
+fn new_game(api: web.Client) -> Text { api.post_json<Game>("/games", `{}`).id }
+
+fn drill(api: web.Client, game: Str, plot: Str) {
+  _ = api.post_json<Borehole>("/games/{game}/boreholes", json.encode(Borehole { plot }))
+}
+
+fn schedule(api: web.Client, game: Str, take weeks: List<Plan>) {
+  body = json.encode(Schedule { weeks })
+  _ = api.request("/games/{game}/schedule", web.Request { method: "PATCH", body: :json(body) })
+}
+
+fn play(api: web.Client, game: Str, week: Int) -> Report {
+  api.post_json<Report>("/games/{game}/weeks/{week}/play", `{}`)
+}
+
+fn solution_digs() -> Deque<Dig> {
+  var digs = Deque<Dig>()
+  for (plot, waste) in solution {
+    digs.push_back(Dig { plot, level: 0, to: "topsoil:{plot}" })
+    for level in 1..=waste + 3 {
+      digs.push_back(Dig { plot, level, to: if level <= waste { "dump" } else { "stockpile:1" } })
+    }
+  }
+
+  digs
+}
+
+// Spends the trucks' spare tons on the pits that have been mined out.
+fn restoration(mine: Mine, unfinished: Str, spare_tons: Int) -> List<Order> {
+  var orders = List<Order>(), spare = spare_tons
+  var dump = mine.places.first_where(held => held.place == "dump")?.tons else 0
+  for pit in mine.plots.filter(each => not each.is_restored and each.plot != unfinished) {
+    tons = min(pit.backfill_needed, min(spare, dump))
+    if tons > 0 {
+      orders.push(:haul(Haul { from: "dump", to: "pit:{pit.plot}", tons }))
+    }
+
+    spare -= tons
+    dump -= tons
+    if tons == pit.backfill_needed and spare >= 1_000 {
+      orders.push(:replant(Replant { plot: pit.plot }))
+      spare -= 1_000
+    }
+  }
+
+  orders
+}
+
+fn win_a_season(api: web.Client) -> Text {
+  (briefing, game) = (api.get_json<Briefing>("/briefing"), new_game(api))
+  for (plot, _) in solution { drill(api, game, plot) }
+
+  var digs = solution_digs()
+  _ = play(api, game, 1)
+  for week in 2..=12 {
+    unfinished: Text = copy (digs.first()?.plot else "")
+    var orders = List<Order>(), spare = briefing.truck_tons_per_week
+    while digs.first() is some(dig) {
+      tons = if dig.level == 0 { 1_000 } else { 10_000 }
+      if tons > spare { break }
+      orders.push(:dig(dig))
+      spare -= tons
+      _ = digs.pop_front()
+    }
+
+    if briefing.ships.first_where(each => each.week == week) is some(ship) {
+      orders.push(:haul(Haul { from: "stockpile:1", to: "ship:{ship.number}", tons: ship.tons }))
+    }
+
+    orders.append(restoration(api.get_json<Mine>("/games/{game}/mine"), unfinished, spare))
+    schedule(api, game, [Plan { week, orders }])
+    ensure(
+      play(api, game, week).outcome.sailing?.is_on_grade else true,
+      "week {week}'s cargo is on grade",
+    )
+  }
+
+  game
+}
+
+fn check_won(api: web.Client, game: Str) {
+  result = api.get_json<Game>("/games/{game}")
+  ensure(result.land == Land { open_plots: 0, restored_plots: 12 }, "all the land is restored")
+
+  // Sales, less rail, digging, hauling and boreholes.
+  profit = 9_780_000 - 8 * 360_000 - 4 * 532_000 - 2 * 168_000 - 12 * 20_000
+  ensure(result.profit == profit, "the profit is {profit}")
+  ensure(
+    api.get_json<Mine>("/games/{game}/mine").places.sum(held => held.tons) == 532_000,
+    "no ton is lost",
+  )
+}
+
+// Every plot is drilled and stripped, and every week has 100 orders.
+fn fill_a_season(api: web.Client) -> Text {
+  game = new_game(api)
+  var weeks = List.filled_by(12, at => Plan { week: at + 1, orders: [] })
+  weeks[0].orders.push(:dig(Dig { plot: "A1", level: 0, to: "stockpile:1" }))
+  for row in 1..=8 {
+    for letter in "ABCDEFGHIJ".chars {
+      plot = "{letter}{row}"
+      drill(api, game, plot)
+      if plot == "A1" { continue }
+      weeks[row - 1].orders.push(:dig(Dig { plot, level: 0, to: "topsoil:{plot}" }))
+      weeks[row].orders.push(:replant(Replant { plot }))
+    }
+  }
+
+  for edit plan in weeks {
+    plan.orders.grow_to(100, :haul(Haul { from: "stockpile:1", to: "stockpile:2", tons: 1 }))
+  }
+
+  weeks[0].orders[99] = :dig(Dig { plot: "A1", level: 1, to: "stockpile:1" })
+  schedule(api, game, weeks)
+  for week in 1..=12 {
+    _ = play(api, game, week)
+    for part in ["schedule", "map", "boreholes", "mine"] {
+      _ = api.request("/games/{game}/{part}", web.Request {})
+    }
+  }
+
+  game
+}
+
+fn check_filled(api: web.Client, game: Str) {
+  ensure(
+    api.get_json<Ledger>("/games/{game}/ledger").moves.size == 1_200,
+    "every order is in the ledger",
+  )
+  ensure(
+    api.get_json<Estimates>("/games/{game}/estimates").samples == 80,
+    "every hole has its result",
+  )
+}
+
+fn main() {
+  url = settings.url("URL") else panic("URL isn't set")
+  var api = web.Client { site: web.site(url) }, server = start()
+  login = Login { name: "ann", password: "a long password" }
+  token = api.post_json<Joined>("/join", json.encode(login)).token
+  api.auth = web.bearer_from_secret(copy token, url)
+
+  (won, filled) = (win_a_season(api), fill_a_season(api))
+  for _ in 2..100 { _ = new_game(api) }
+
+  _ = exec.stop(server, :kill, 0s)
+  server = start()
+  check_won(api, won)
+  check_filled(api, filled)
+  ensure(api.get_json<Games>("/games").games.size == 100, "every game is kept")
+
+  // On Windows, :term is a kill.
+  stopped = exec.stop(server, :term, 10s)
+  ensure(stopped is :exited(0) or Process.system() is :windows, "the server stops cleanly")
+}
