@@ -18,3 +18,15 @@ SPEC.md is a short brief. These are the readings that were chosen, for the owner
 5. I'm paid for a ship's cargo if it meets the required grade, and only then.
 6. Everyone gets the same plateau, and nobody else can see or change my game.
 7. A week is played once, and what it reported never changes.
+
+## Other rules that a player would notice
+- A plot is drilled at most once, and a borehole can't be canceled. One whose result would come after the rains is refused.
+- Boreholes and estimates describe the ground as it was before any digging.
+- A report's estimates are those from the start of its week.
+- All topsoil is 15% alumina and 40% silica. Once it's saved, it can only be replanted.
+- A pit takes no more tons than the rock that came out of it, and nothing comes back out of a pit or a ship.
+- A plot that was only stripped of its topsoil needs no backfill. A restored plot can't be dug or filled.
+- A cargo that's off grade still sails, and stays in the ledger on its ship.
+- A blend's alumina is shown rounded down and its silica rounded up, so a cargo that looks on grade is.
+- A change to the schedule is refused if it would break a later week. A week with no orders is played idle.
+- There's no budget, so the profit can be negative. Whatever is left in stockpiles at the rains earns nothing.
