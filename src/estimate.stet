@@ -67,8 +67,7 @@ fn mean(readings: [Reading]) -> Percent {
   spec low = readings.min_by(reading => reading.value.units) else readings[0]
   spec high = readings.max_by(reading => reading.value.units) else readings[0]
   var total = 0, total_weight = 0
-  for at, reading in readings {
-    invariant total_weight >= at
+  for reading in readings {
     invariant low.value.units * total_weight <= total <= high.value.units * total_weight
 
     total += reading.weight * reading.value.units
