@@ -1,8 +1,7 @@
 // Estimates the ground between boreholes, a level at a time, by inverse distance weighting. It's
 // given samples and nothing else.
-import arrays
-import ./grid { Plot, rock_levels }
-import ./ground { Core, Grade, Ground, Hundredths, Percent }
+import ./grid { Plot }
+import ./ground { Core, CoreIndex, Grade, Ground, Hundredths, Percent }
 
 pub data Sample { plot: Plot, core: Core }
 
@@ -16,10 +15,8 @@ pub fn ground_from(samples: [Sample]) -> Ground? {
 fn core_at(samples: [Sample], plot: Plot) -> Core {
   require not samples.is_empty()
 
-  arrays.map([0, 1, 2, 3, 4], at => grade_at(samples, plot, at))
+  ground.new_core(at => grade_at(samples, plot, at))
 }
-
-type CoreIndex = Int where 0 <= it < rock_levels
 
 fn grade_at(samples: [Sample], plot: Plot, at: CoreIndex) -> Grade {
   require not samples.is_empty()

@@ -13,6 +13,14 @@ pub const topsoil_grade = Grade { alumina: 15, silica: 40 }
 // The grades of one plot's rock, from level 1 down.
 pub type Core = [Grade; rock_levels]
 
+pub type CoreIndex = Int where 0 <= it < rock_levels
+
+pub fn new_core(grade_at: fn(CoreIndex) -> Grade) -> Core {
+  var core = [Grade { alumina: 0, silica: 0 }; rock_levels]
+  for at in 0..rock_levels { core[at] = grade_at(at) }
+  core
+}
+
 pub type Ground { cores: List<Core> } where cores.size == plot_count
 
 pub fn Ground.new(core_at: fn(Plot) -> Core) -> Ground {

@@ -3,7 +3,6 @@
 // Lenses of bauxite lie between a cap of ironstone and a floor of clay. The wide lenses are each
 // off grade in one way, so they have to be blended. Saved games hold samples of this ground, so it
 // mustn't change while any are being played.
-import arrays
 import random
 import ./grid { Plot }
 import ./ground { Core, Grade, Ground, Hundredths, Percent }
@@ -62,7 +61,8 @@ fn invent_core(plot: Plot) -> Core {
   ore_top = lens.cap + 0.9 * remoteness + scatter(edit rng, 0.3)
   ore_bottom = ore_top + lens.thickness * (1.0 - remoteness * remoteness)
 
-  arrays.map([0.0, 1.0, 2.0, 3.0, 4.0], block_top => {
+  ground.new_core(at => {
+    block_top = F64(at)
     cap_share = (ore_top - block_top).clamp(0.0, 1.0)
     clay_share = (block_top + 1.0 - ore_bottom).clamp(0.0, 1.0)
     ore_share = 1.0 - cap_share - clay_share
