@@ -49,6 +49,8 @@ pub fn Ship.sail(self, cargo: Material) -> Sailing {
       and cargo.alumina >= @min_alumina.units * cargo.tons
       and cargo.silica <= @max_silica.units * cargo.tons)
   claim result.paid == if result.is_on_grade { cargo.tons * @price_per_ton } else { 0 }
+  claim result.fine
+    == shortfall_fine_per_ton * if result.is_on_grade { @tons - cargo.tons } else { @tons }
 
   // Nobody is fined for a full ship at grade, or paid a fine.
   claim result.fine >= 0
