@@ -2,33 +2,79 @@
 import random
 import ./grid { Level }
 import ./ground { Hundredths }
+import ./material { Material }
+import ./outcome { Land }
 import ./plateau { real_ground }
 import ./work { Dig, Haul, Order, Replant }
 
+// Alumina and silica are in tons times hundredths of a percent.
+data Load { tons: Int = 0, alumina: Int = 0, silica: Int = 0 }
+
+fn Load.plus(self, other: Load, times: Int = 1) -> Load {
+  Load {
+    tons: @tons + times * other.tons,
+    alumina: @alumina + times * other.alumina,
+    silica: @silica + times * other.silica,
+  }
+}
+
+fn load_of(held: Material) -> Load {
+  Load { tons: held.tons, alumina: held.alumina, silica: held.silica }
+}
+
 // Places go by their names, and a plot's blocks by a count of those that are gone.
 data Model {
-  tons: Map<Text, Int> = Map(),
+  ground: Frozen<Ground>,
+  heaps: Map<Text, Load> = Map(),
   dug: Map<Text, Int> = Map(),
+  ledger: List<(Int, Text, Text, Load)> = [],
   trucked: Int = 0,
   profit: Int = 0,
 }
 
-// Each ship's week and size.
+fn Model.new(ground: Ground) -> Model { Model { ground: Frozen.of(ground) } }
+
+data Berth { week: Int, tons: Int, min_alumina: Int, max_silica: Int, price: Int }
+
 const berths = Map.of_pairs([
-  ("ship:1", (3, 40_000)),
-  ("ship:2", (5, 60_000)),
-  ("ship:3", (7, 80_000)),
-  ("ship:4", (9, 80_000)),
-  ("ship:5", (11, 100_000)),
+  ("ship:1", Berth { week: 3, tons: 40_000, min_alumina: 4500, max_silica: 350, price: 24 }),
+  ("ship:2", Berth { week: 5, tons: 60_000, min_alumina: 4600, max_silica: 300, price: 25 }),
+  ("ship:3", Berth { week: 7, tons: 80_000, min_alumina: 4700, max_silica: 300, price: 26 }),
+  ("ship:4", Berth { week: 9, tons: 80_000, min_alumina: 4800, max_silica: 280, price: 28 }),
+  ("ship:5", Berth { week: 11, tons: 100_000, min_alumina: 4900, max_silica: 250, price: 30 }),
 ])
 
-fn Model.at(self, name: Str) -> Int { @tons.get(name) else 0 }
+fn Model.held(self, name: Str) -> Load { @heaps.get(name) else Load {} }
+fn Model.at(self, name: Str) -> Int { @held(name).tons }
 fn Model.rock_dug(self, plot: Str) -> Int { max((@dug.get(plot) else 0) - 1, 0) * 10_000 }
 
-fn Model.deliver(edit self, to: Str, tons: Int) -> Bool {
-  @tons[to] = @at(to) + tons
+fn Model.block(self, plot: Plot, level: Int) -> Load {
+  if level == 0 {
+    return Load { tons: 1_000, alumina: 1_000 * 1500, silica: 1_000 * 4000 }
+  }
+
+  Grade { alumina, silica } = @ground.core(plot)[level - 1]
+  Load { tons: 10_000, alumina: 10_000 * alumina.units, silica: 10_000 * silica.units }
+}
+
+fn Model.deliver(edit self, week: Int, from: Str, to: Str, load: Load) -> Bool {
+  @heaps[to] = @held(to).plus(load)
+  @ledger.push((week, from, to, load))
   plot = to.strip_prefix("pit:") else return true
   @at(to) <= @rock_dug(plot) and @at("field:{plot}") == 0
+}
+
+fn Model.carry(edit self, week: Int, from: Str, to: Str, tons: Int) -> Bool {
+  heap = @held(from)
+  if tons > heap.tons { return false }
+  load = Load {
+    tons,
+    alumina: heap.alumina * tons / heap.tons,
+    silica: heap.silica * tons / heap.tons,
+  }
+
+  @heaps[from] = heap.plus(load, times: -1)
+  @deliver(week, from, to, load)
 }
 
 fn is_open_heap(name: Str) -> Bool { name == "dump" or name.starts_with("stockpile") }
@@ -37,24 +83,23 @@ fn is_open_heap(name: Str) -> Bool { name == "dump" or name.starts_with("stockpi
 fn Model.apply(edit self, week: Int, order: Order) -> Bool {
   is_allowed = match order {
     :dig(dig) => {
-      (plot, to, tons) = ("{dig.plot}", "{dig.to}", if dig.level == 0 { 1_000 } else { 10_000 })
+      (plot, to, load) = ("{dig.plot}", "{dig.to}", @block(dig.plot, dig.level))
       is_bare =
         (@dug.get(plot) else 0) == dig.level and @at("pit:{plot}") + @at("field:{plot}") == 0
       has_route = is_open_heap(to)
         or (to.starts_with("pit") and to != "pit:{plot}")
         or (to == "topsoil:{plot}" and dig.level == 0)
       @dug.increment(plot)
-      @trucked += tons
-      @profit -= 4 * tons + if dig.level == 0 { 100_000 } else { 0 }
-      is_bare and has_route and @deliver(to, tons)
+      @trucked += load.tons
+      @profit -= 4 * load.tons + if dig.level == 0 { 100_000 } else { 0 }
+      is_bare and has_route and @deliver(week, "block:{plot}:{dig.level}", to, load)
     }
     :haul(haul) => {
       (from, to) = ("{haul.from}", "{haul.to}")
-      @tons[from] = @at(from) - haul.tons
-      if not is_open_heap(from) or @at(from) < 0 or not @deliver(to, haul.tons) { return false }
-      if berths.get(to) is some((ship_week, size)) {
+      if not is_open_heap(from) or not @carry(week, from, to, haul.tons) { return false }
+      if berths.get(to) is some(berth) {
         @profit -= 8 * haul.tons
-        from != "dump" and ship_week == week and @at(to) <= size
+        from != "dump" and berth.week == week and @at(to) <= berth.tons
       } else {
         @trucked += haul.tons
         @profit -= 2 * haul.tons
@@ -63,16 +108,60 @@ fn Model.apply(edit self, week: Int, order: Order) -> Bool {
     }
     :replant(replant) => {
       plot = "{replant.plot}"
-      was_saved = @at("topsoil:{plot}") == 1_000
-      @tons["topsoil:{plot}"] = 0
-      @tons["field:{plot}"] = 1_000
       @trucked += 1_000
       @profit += 100_000 - 2_000
-      was_saved and 10 * @at("pit:{plot}") >= 3 * @rock_dug(plot)
+      @carry(week, "topsoil:{plot}", "field:{plot}", 1_000)
+        and 10 * @at("pit:{plot}") >= 3 * @rock_dug(plot)
     }
   }
 
   is_allowed and @trucked <= 65_000
+}
+
+// Ends the week. If a ship sails with any cargo, returns its name and whether that was on grade.
+fn Model.sail(edit self, week: Int) -> (Text, Bool)? {
+  @trucked = 0
+  for name, berth in berths {
+    if berth.week != week { continue }
+    cargo = @held(name)
+    is_good = cargo.alumina >= berth.min_alumina * cargo.tons
+      and cargo.silica <= berth.max_silica * cargo.tons
+    sold = if is_good { cargo.tons } else { 0 }
+    @profit += sold * berth.price - 3 * (berth.tons - sold)
+    if cargo.tons > 0 { return (name, is_good) }
+  }
+
+  none
+}
+
+fn Model.expect_same(self, game: Game) {
+  expect game.profit() == @profit
+
+  stock = game.mine.stock
+  expect Map.of_pairs(stock.heaps.map((at, heap) => ("{at}", load_of(heap)))) == @heaps
+  expect stock.ledger.map(move => (Int(move.week), "{move.from}", "{move.to}", load_of(move.load)))
+    == @ledger
+
+  reported = game.reports.flat_map(report => report.dug).map(each => {
+    ("{Place.block(each.block)}", "{each.to}", load_of(Material(each.block.tons(), each.actual)))
+  })
+
+  expect reported
+    == @ledger.filter(move => move.1.starts_with("block")).map(move => (move.1, move.2, move.3))
+
+  restored = @heaps.count((name, _) => name.starts_with("field"))
+  latest = game.reports.last() else return
+  expect latest.outcome.land == Land { open_plots: @dug.size - restored, restored_plots: restored }
+  expect latest.outcome.stockpiles.map(load_of) == [1, 2, 3].map(n => @held("stockpile:{n}"))
+}
+
+// On the real plateau a random cargo is seldom on grade. Here every block is near the ships'
+// limits.
+fn marginal_ground(edit rng: random.Rng) -> Ground {
+  Ground(_ => ground.new_core(_ => Grade {
+    alumina: Hundredths.units(4_500 + rng.below(800)),
+    silica: Hundredths.units(150 + rng.below(200)),
+  }))
 }
 
 // Most of these are nearly right, and they use a few plots at a time, so that orders meet.
@@ -110,7 +199,6 @@ fn random_order(edit rng: random.Rng, model: Model, week: Int) -> Order {
 // Schedules each of the next week's random orders that the game accepts.
 fn plan_week(edit game: Game, edit model: Model, edit rng: random.Rng, week: Week) {
   var orders = List<Order>()
-  model.trucked = 0
   for _ in 0..40 {
     order = random_order(edit rng, model, week)
     var tried = copy model, is_accepted = true
@@ -124,38 +212,30 @@ fn plan_week(edit game: Game, edit model: Model, edit rng: random.Rng, week: Wee
 }
 
 test "a season of random orders agrees with the model" {
-  var restored = 0, shipped = 0
-  for seed in 0..40 {
-    var game = Game(Moment.epoch()), model = Model {}, rng = random.new(seed)
+  var restored = 0, shipped = 0, sailings = Set<(Text, Bool)>()
+  for seed in 0..80 {
+    var rng = random.new(seed)
+    real = if seed < 40 { real_ground() } else { marginal_ground(edit rng) }
+    var game = Game(Moment.epoch()), model = Model(real)
     for week in 1..=12 {
       plan_week(edit game, edit model, edit rng, week)
-      report = game.play(week, real_ground())
-      if report.outcome.sailing is some(sailing) {
-        model.profit += sailing.paid - sailing.fine  // ships.tests covers these.
-        shipped += sailing.cargo.tons
-      }
-
-      expect game.profit() == model.profit
-      expect game.mine.stock.heaps.all((at, heap) => heap.tons == model.at("{at}"))
-      expect report.outcome.land.restored_plots
-        == model.tons.count((name, _) => name.starts_with("field"))
+      shipped += game.play(week, real).outcome.sailing?.cargo.tons else 0
+      if model.sail(week) is some(sailing) { sailings.add(sailing) }
+      model.expect_same(game)
     }
 
-    // The heaps hold all the alumina that the real plateau has lost.
-    dug = game.reports.flat_map(report => report.dug)
-    expect dug.size == model.dug.values().sum()
-    expect game.mine.stock.heaps.values().sum(heap => heap.alumina)
-      == dug.sum(each => each.block.tons() * real_ground().grade(each.block).alumina.units)
     restored += outcome.land_of(game.mine).restored_plots
   }
 
-  expect restored > 40 and shipped > 100_000  // Otherwise these orders would test little.
+  // Otherwise these orders would test little.
+  expect restored > 80 and shipped > 200_000
+  expect sailings.size == 10  // Each ship has both bought a cargo and turned one down.
 }
 
 // Two plateaus agree only where the player has dug or has had a result.
 test "a game is the same whatever is in the ground that its player hasn't seen" {
   for seed in 0..10 {
-    var game = Game(Moment.epoch()), model = Model {}, rng = random.new(seed)
+    var game = Game(Moment.epoch()), model = Model(real_ground()), rng = random.new(seed)
     for week in 1..=12 {
       for _ in 0..rng.below(9) {
         _ = game.order_borehole(Plot { index: rng.below(80) }) catch _ {}
@@ -164,6 +244,7 @@ test "a game is the same whatever is in the ground that its player hasn't seen" 
       plan_week(edit game, edit model, edit rng, week)
       var twin = copy game
       _ = game.play(week, real_ground())
+      _ = model.sail(week)
 
       elsewhere = Ground(plot => {
         var core = real_ground().core(plot)
