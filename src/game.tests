@@ -5,7 +5,7 @@ import ./ground { Hundredths }
 import ./material { Material }
 import ./outcome { Land }
 import ./plateau { real_ground }
-import ./work { Dig, Haul, Order, Replant }
+import ./work { BadOrder, Dig, Haul, Order, Replant }
 
 // Alumina and silica are in tons times hundredths of a percent.
 data Load { tons: Int = 0, alumina: Int = 0, silica: Int = 0 }
@@ -230,6 +230,75 @@ test "a season of random orders agrees with the model" {
   // Otherwise these orders would test little.
   expect restored > 80 and shipped > 200_000
   expect sailings.size == 10  // Each ship has both bought a cargo and turned one down.
+}
+
+// Returns the week and the number of the first order that can't be carried out.
+fn Model.first_bad_order(self, plans: [Plan]) -> (Int, Int)? {
+  var ahead = copy self
+  for plan in plans {
+    for at, order in plan.orders {
+      if not ahead.apply(plan.week, order) { return (plan.week, at + 1) }
+    }
+
+    _ = ahead.sail(plan.week)
+  }
+
+  none
+}
+
+// Adds an order to any week that's left, drops one, or moves one to another week.
+fn random_revision(edit rng: random.Rng, model: Model, plans: [Plan]) -> List<Plan> {
+  var revised = copy plans
+  (from, to) = (rng.below(plans.size), rng.below(plans.size))
+  if rng.below(3) == 0 and not plans[from].orders.is_empty() {
+    order = revised[from].orders.remove(rng.below(plans[from].orders.size))
+    if rng.below(3) > 0 {
+      revised[to].orders.insert(rng.below(revised[to].orders.size + 1), order)
+    }
+  } else {
+    var ahead = copy model
+    for plan in plans[..=to] {
+      ahead.trucked = 0
+      for order in plan.orders { _ = ahead.apply(plan.week, order) }
+    }
+
+    revised[to].orders.push(random_order(edit rng, ahead, plans[to].week))
+  }
+
+  revised
+}
+
+test "any week can be revised unless that breaks a later one, and what's saved is then played" {
+  var accepted = 0, broke_a_later_week = 0
+  for seed in 0..20 {
+    var rng = random.new(seed)
+    real = marginal_ground(edit rng)
+    var game = Game(Moment.epoch()), model = Model(real), plans = copy game.plans
+    for week in 1..=12 {
+      for _ in 0..60 {
+        revised = random_revision(edit rng, model, plans)
+        changes = revised.filter(plan => not plans.has(plan))
+        var refused: (Int, Int)? = none
+        game.reschedule(changes) catch BadOrder(bad) { refused = (bad.week, bad.number) }
+        expect refused == model.first_bad_order(revised)
+        if refused is some((bad_week, _)) {
+          if changes.all(plan => plan.week < bad_week) { broke_a_later_week += 1 }
+        } else {
+          plans = revised
+          accepted += 1
+        }
+
+        expect game.plans == plans
+      }
+
+      _ = game.play(week, real)
+      for order in plans.remove(0).orders { expect model.apply(week, order) }
+      _ = model.sail(week)
+      model.expect_same(game)
+    }
+  }
+
+  expect accepted > 2_000 and broke_a_later_week > 200  // Otherwise these would test little.
 }
 
 // Two plateaus agree only where the player has dug or has had a result.
