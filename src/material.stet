@@ -10,6 +10,8 @@ pub data Material { tons: Int, alumina: Int, silica: Int }
 pub const nothing = Material { tons: 0, alumina: 0, silica: 0 }
 
 pub fn Material.new(tons: Size, grade: Grade) -> Material {
+  claim result.tons == tons and (tons == 0 or result.grade() == grade)
+
   Material { tons, alumina: tons * grade.alumina.units, silica: tons * grade.silica.units }
 }
 

@@ -25,14 +25,23 @@ pub type Stock { pub readonly heaps: Map<Place, Material>, pub readonly ledger: 
   claim every at, _ in @heaps { at is not :block(_) }
   // allow(slow-guard): a game has some 250 places, and its weeks have a limit on orders
   claim every at, heap in @heaps {
-    heap.tons == @ledger.sum(move => if move.to == at {
-      move.load.tons
-    } else if move.from == at {
-      -move.load.tons
-    } else {
-      0
-    })
+    heap.tons == @ledger.sum(move => gain(at, move, move.load.tons))
   }
+
+  // So it is with its alumina and silica, which a ship pays by.
+  // allow(slow-guard): as above
+  claim every at, heap in @heaps {
+    heap.alumina == @ledger.sum(move => gain(at, move, move.load.alumina))
+  }
+  // allow(slow-guard): as above
+  claim every at, heap in @heaps {
+    heap.silica == @ledger.sum(move => gain(at, move, move.load.silica))
+  }
+
+// What a place gains when a move carries that amount.
+spec fn gain(at: Place, move: Move, amount: Int) -> Int {
+  if move.to == at { amount } else if move.from == at { -amount } else { 0 }
+}
 
 pub Stock is store.Row
 
