@@ -7,4 +7,4 @@ limits src/main.stet
   // `including` lets an operator link a subfolder to another disk, which they name in MORE_DATA.
   may edit ($DATA or data) including $MORE_DATA
   // The real ground is used to play a week, and for nothing else.
-  only src/weeks may use src/plateau.stet
+  only src/weeks may use src/plateau.stet, src/game.Game.play

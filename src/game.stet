@@ -78,6 +78,21 @@ pub fn Game.play(edit self, week: Week, real: Ground) -> Report {
   claim succeeds == (week == (old self).weeks_played() + 1)
   claim if succeeds { @reports == old @reports + [result] } else { identical(self, old self) }
 
+  // The ledger gains that week's orders, with each block at its real grade.
+  claim if succeeds {
+    work.records((old @mine).stock.ledger, @mine.stock.ledger, week, (old @plans)[0].orders, real)
+  }
+
+  // The report lists the same blocks, places and grades.
+  claim if succeeds {
+    result.dug.map(dug => (dug.block, dug.to, dug.actual))
+      == (old @plans)[0].orders.filter_map(order => if order is :dig(dig) {
+        (dig.block(), dig.to, real.grade(dig.block()))
+      } else {
+        none
+      })
+  }
+
   if week <= @weeks_played() { fail Refusal.week_is_over }
   if week != @next_week() { fail Refusal.week_not_reached }
 

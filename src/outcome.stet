@@ -67,6 +67,10 @@ pub fn work_week(
   boreholes: [Borehole],
   ground: Ground,
 ) -> Outcome {
+  claim if succeeds {
+    work.records((old mine).stock.ledger, mine.stock.ledger, week, orders, ground)
+  }
+
   // What's sold is what's aboard that week's ship.
   claim if succeeds {
     result.money.sales

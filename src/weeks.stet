@@ -5,7 +5,7 @@ import server/http { Request, Response, SignedIn }
 import server/verbs { Verbs }
 import ./access
 import ./calendar { Week }
-import ./game { Report }
+import ./game { Game, Report }
 import ./grid { Plot }
 import ./ground { Grade }
 import ./place { Place }
@@ -13,6 +13,9 @@ import ./plateau
 import ./views { OutcomeView }
 
 pub fn add_routes(edit router: http.Router<Text>) {
+  // Everyone plays on the same plateau. No other module may play a week.
+  claim before Game.play(_, _, real) { real == plateau.real_ground() }
+
   router.write("POST /games/:id/weeks/:week/play", play)
   router.read("GET /games/:id/weeks/:week", show_report)
 }

@@ -1,11 +1,12 @@
 // The orders that a player schedules, and how a week of them is carried out.
 import json { Json }
 import ./calendar { Week }
-import ./grid { Block, Level, Plot, topsoil_tons }
-import ./ground { Ground }
+import ./grid { Block, Level, Plot, rock_tons, topsoil_tons }
+import ./ground { Ground, topsoil_grade }
 import ./mine { Mine }
 import ./place { Place }
 import ./refusal { Refusal }
+import ./stock { Move }
 
 pub const truck_tons_per_week = 65_000
 pub const max_orders_per_week = 100
@@ -35,14 +36,50 @@ pub fn Order.truck_tons(self) -> Int {
   }
 }
 
+// Whether `after` is `before` and then one entry for each order, and nothing else.
+pub spec fn records(
+  before: [Move],
+  after: [Move],
+  week: Week,
+  orders: [Order],
+  ground: Ground,
+) -> Bool {
+  after.size == before.size + orders.size
+    and before.is_prefix_of(after)
+    and every at, order in orders { is_entry(after[before.size + at], week, order, ground) }
+}
+
+spec fn is_entry(move: Move, week: Week, order: Order, ground: Ground) -> Bool {
+  move.week == week and match order {
+    :dig(dig) => {
+      grade = if dig.level == 0 { topsoil_grade } else { ground.core(dig.plot)[dig.level - 1] }
+      move.from == :block(Block { plot: dig.plot, level: dig.level })
+        and move.to == dig.to
+        and move.load.tons == (if dig.level == 0 { topsoil_tons } else { rock_tons })
+        and move.load.alumina == move.load.tons * grade.alumina.units
+        and move.load.silica == move.load.tons * grade.silica.units
+    }
+    :haul(haul) => move.from == haul.from and move.to == haul.to and move.load.tons == haul.tons
+    :replant(replant) => move.from == :topsoil(replant.plot)
+      and move.to == :field(replant.plot)
+      and move.load.tons == topsoil_tons
+  }
+}
+
 // If an order is refused, those before it stay done, so try a new schedule on a copy of the mine.
 pub fn carry_out(edit mine: Mine, week: Week, orders: [Order], ground: Ground) {
   claim if succeeds {
     orders.sum(order => order.truck_tons()) <= truck_tons_per_week
   }
 
+  claim if succeeds {
+    records((old mine).stock.ledger, mine.stock.ledger, week, orders, ground)
+  }
+
   var trucked = 0
   for at, order in orders {
+    invariant records((old mine).stock.ledger, mine.stock.ledger, week, orders[..at], ground)
+
     {
       match order {
         :dig(dig) => mine.dig(week, dig.block(), ground.grade(dig.block()), dig.to)
