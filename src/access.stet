@@ -44,7 +44,11 @@ pub fn game(state: State, viewer: Viewer, id: Str) -> Game {
   error.found(read_game(viewer, stored))
 }
 
-pub fn save(edit state: State, viewer: Viewer, id: Str, take played: Game) {
+pub fn add(edit state: State, viewer: Viewer, id: Str, take started: Game) {
+  state.games.insert(viewer.key(id), Private(viewer.player(), started))
+}
+
+fn save(edit state: State, viewer: Viewer, id: Str, take played: Game) {
   state.games.put(viewer.key(id), Private(viewer.player(), played))
 }
 

@@ -112,11 +112,14 @@ pub fn Game.play(edit self, week: Week, real: Ground) -> Report {
   report
 }
 
-// Whether this game has all that `earlier` had reported and recorded, unchanged.
+// Whether this game has all that `earlier` had drilled, reported and recorded, unchanged, and has
+// added nothing to the weeks that were over.
 pub fn Game.continues(self, earlier: Game) -> Bool {
-  @reports.first_items(earlier.reports.size) == earlier.reports[..]
-    and @mine.stock.ledger.first_items(earlier.mine.stock.ledger.size)
-      == earlier.mine.stock.ledger[..]
+  (ledger, earlier_ledger) = (@mine.stock.ledger, earlier.mine.stock.ledger)
+  @survey.continues(earlier.survey)
+    and @reports.first_items(earlier.reports.size) == earlier.reports[..]
+    and ledger.first_items(earlier_ledger.size) == earlier_ledger[..]
+    and ledger[earlier_ledger.size..].all(move => move.week > earlier.weeks_played())
 }
 
 fn work_rehearsed(edit worked: Mine, plan: Plan, drilled: Survey, assumed: Ground) -> Outcome {

@@ -301,6 +301,24 @@ test "any week can be revised unless that breaks a later one, and what's saved i
   expect accepted > 2_000 and broke_a_later_week > 200  // Otherwise these would test little.
 }
 
+test "a game doesn't continue another if its ledger for a past week has changed" {
+  (strip, dig) =
+    (Block { plot: Plot { index: 0 }, level: 0 }, Block { plot: Plot { index: 0 }, level: 1 })
+  var earlier = Game(Moment.epoch())
+  _ = earlier.play(1, ground.unknown)
+  earlier.mine.dig(1, strip, ground.topsoil_grade, :dump)
+
+  var later = copy earlier
+  week = each(1, 2)
+  later.mine.dig(week, dig, ground.topsoil_grade, :dump)
+  expect later.continues(earlier) == (week == 2)
+  expect not Game { ..earlier, mine: Mine() }.continues(earlier)
+
+  var rewritten = Game { ..earlier, mine: Mine() }
+  rewritten.mine.dig(1, strip, ground.topsoil_grade, :stockpile(1))
+  expect not rewritten.continues(earlier)
+}
+
 // Two plateaus agree only where the player has dug or has had a result.
 test "a game is the same whatever is in the ground that its player hasn't seen" {
   for seed in 0..10 {

@@ -31,7 +31,7 @@ fn summary(id: Str, game: Game) -> Summary {
 fn start(caller: SignedIn<Text>, request: Request) -> Response {
   database.write(request, caller, (state, tx) => {
     (id, game) = (tx.new_id(), Game(tx.now))
-    access.save(edit state, access.writer_for(tx), id, game)
+    access.add(edit state, access.writer_for(tx), id, game)
     Created(summary(id, game)).respond()
   })
 }

@@ -27,10 +27,12 @@ pub State is saved_state.Stored {
     State { games } = after  // A new table won't compile until it's listed here.
 
     only_own_games = games.all_changes(before.games, ((player, _), _, _) => player == tx.user_id)
-    tx.guard_rule("a player can change only their own games", only_own_games)
+    kept_only_own_games = tx.keeps_rule("a player can change only their own games", only_own_games)
+    proved require kept_only_own_games
 
     true_owner = games.all_new_values(before.games, row => row.owner, id => id == tx.user_id)
-    tx.guard_rule("a game belongs to the player who started it", true_owner)
+    kept_true_owner = tx.keeps_rule("a game belongs to the player who started it", true_owner)
+    proved require kept_true_owner
 
     viewer = access.writer_for(tx)
     past_is_fixed = games.all_changes(
@@ -40,7 +42,8 @@ pub State is saved_state.Stored {
         else => true
       },
     )
-    tx.guard_rule("a week that's been played never changes", past_is_fixed)
+    kept_past = tx.keeps_rule("a game's past never changes", past_is_fixed)
+    proved require kept_past
 
     tx.guard_rule(
       "a player has at most 100 games",

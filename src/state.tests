@@ -1,7 +1,7 @@
 // These tests break each rule in `State.rules` on purpose. The routes never do, so nothing else
 // would notice if a rule were weakened or removed.
 import ./grid { Plot }
-import ./ground
+import ./ground { Grade, Ground }
 
 // Returns whether the rules let `user_id` make this edit, starting from a State in which Ann has
 // one game.
@@ -29,23 +29,47 @@ test "a game belongs to the player who started it" {
   expect not is_allowed("bo", state => state.games.insert(("bo", "1"), row))
 }
 
+fn may_become(earlier: Game, later: Game) -> Bool {
+  var before = State {}, tx = saved_state.fake_tx("ann", Moment.epoch())
+  before.games.put(("ann", "0"), Private("ann", earlier))
+  var after = copy before
+  after.games.put(("ann", "0"), Private("ann", later))
+  saved_state.run_rules(before, after, edit tx)
+  tx.broken_rule is none
+}
+
+// Orders boreholes at those plots, and then plays that many weeks.
+fn drilled(plots: [Int], weeks: Int, real: Ground = ground.unknown) -> Game {
+  var game = Game(Moment.epoch())
+  for index in plots { _ = game.order_borehole(Plot { index }) }
+  for week in 1..=weeks { _ = game.play(week, real) }
+  game
+}
+
+const rich = Ground(_ => [Grade { alumina: 50, silica: 2 }; 5])
+
+test "a borehole is never moved or canceled, and its result never changes" {
+  expect may_become(drilled([0], 0), drilled([0, 1], 2))
+  expect not may_become(drilled([0], 0), drilled([], 0))
+
+  // In each of these pairs the reports are the same, since a week's drilling costs as much.
+  weeks = each(0, 1)
+  expect not may_become(drilled([0], weeks), drilled([1], weeks))
+  expect not may_become(drilled([0, 1], weeks), drilled([1, 0], weeks))
+  expect not may_become(drilled([0], 1), drilled([0], 1, rich))
+}
+
 test "a week that's been played never changes" {
   var played = Game(Moment.epoch())
   _ = played.play(1, ground.unknown)
-  var before = State {}
-  before.games.put(("ann", "0"), Private("ann", played))
 
   var advanced = copy played, replayed = Game(Moment.epoch())
   _ = advanced.play(2, ground.unknown)
   _ = replayed.order_borehole(Plot { index: 0 })
   _ = replayed.play(1, ground.unknown)
 
-  for (next, is_kept) in [(advanced, true), (replayed, false), (Game(Moment.epoch()), false)] {
-    var after = copy before, tx = saved_state.fake_tx("ann", Moment.epoch())
-    after.games.put(("ann", "0"), Private("ann", next))
-    saved_state.run_rules(before, after, edit tx)
-    expect (tx.broken_rule is none) == is_kept
-  }
+  expect may_become(played, advanced)
+  expect not may_become(played, replayed) and not may_become(played, Game(Moment.epoch()))
 }
 
 test "a player has at most 100 games" {

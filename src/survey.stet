@@ -45,19 +45,42 @@ pub fn Survey.pass_week(edit self, real: Ground) {
   require @days_passed + days_per_week <= season_days
   claim @days_passed == old @days_passed + days_per_week
 
-  // Each hole stays where it was ordered, and its result is the real ground there.
+  // Each hole stays as it was ordered. A result that's new is the real ground there.
   claim @boreholes.size == (old @boreholes).size
   claim every at, hole in @boreholes {
-    hole.plot == (old @boreholes)[at].plot
-      and (hole.core is none or hole.core == real.core(hole.plot))
+    was = (old @boreholes)[at]
+    hole.plot == was.plot
+      and hole.drilled_on == was.drilled_on
+      and if was.core is none {
+        hole.core is none or hole.core == real.core(hole.plot)
+      } else {
+        hole.core == was.core
+      }
   }
 
   today = @days_passed + days_per_week
   @boreholes = @boreholes.map(hole => {
-    Borehole { ..hole, core: if hole.ready_on() <= today { real.core(hole.plot) } else { none } }
+    is_new = hole.core is none and hole.ready_on() <= today
+    Borehole { ..hole, core: if is_new { real.core(hole.plot) } else { hole.core } }
   })
 
   @days_passed = today
+}
+
+// Whether this has all the boreholes and results of `earlier`, and no others from days that had
+// passed by then.
+pub fn Survey.continues(self, earlier: Survey) -> Bool {
+  @days_passed >= earlier.days_passed
+    and @boreholes.size >= earlier.boreholes.size
+    and every at, hole in @boreholes {
+      if earlier.boreholes.get(at) is some(was) {
+        hole.plot == was.plot
+          and hole.drilled_on == was.drilled_on
+          and (was.core is none or hole.core == was.core)
+      } else {
+        hole.drilled_on > earlier.days_passed
+      }
+    }
 }
 
 // The results that have come back.

@@ -31,3 +31,25 @@ test "a hole is refused if its result would come after the rains" {
   survey.pass_week(real_ground())
   expect survey.boreholes.all(hole => hole.core is not none)
 }
+
+test "a result that's come back is kept, even if the plateau were to change" {
+  var survey = Survey()
+  _ = survey.order(Plot { index: 0 })
+  survey.pass_week(real_ground())
+  survey.pass_week(ground.unknown)
+  expect survey.boreholes[0].core == real_ground().core(Plot { index: 0 })
+}
+
+test "a survey doesn't continue another if a hole's day has moved, or a new one is in the past" {
+  hole = Borehole { plot: Plot { index: 0 }, drilled_on: 6, core: none }
+  earlier = Survey { days_passed: 7, boreholes: [hole] }
+  other = Borehole { ..hole, plot: Plot { index: 1 }, drilled_on: 8 }
+  expect Survey { ..earlier, boreholes: [hole, other] }.continues(earlier)
+  expect not Survey { ..earlier, boreholes: [hole, Borehole { ..other, drilled_on: 7 }] }.continues(
+    earlier
+  )
+  expect not Survey { ..earlier, boreholes: [Borehole { ..hole, drilled_on: 7 }] }.continues(
+    earlier
+  )
+  expect not Survey { ..earlier, days_passed: 0 }.continues(earlier)
+}
