@@ -83,6 +83,9 @@ pub fn Game.play(edit self, week: Week, real: Ground) -> Report {
     work.records((old @mine).stock.ledger, @mine.stock.ledger, week, (old @plans)[0].orders, real)
   }
 
+  claim if succeeds { result.outcome.pays_for_ship(@mine, week) }
+  claim if succeeds { result.outcome.pays_for_land(old @mine, @mine) }
+
   // The report lists the same blocks, places and grades.
   claim if succeeds {
     result.dug.map(dug => (dug.block, dug.to, dug.actual))

@@ -19,6 +19,9 @@ data Summary { id: Text, started: Moment, next_week: Int?, profit: Int, land: La
 Summary is Json { writes_null = true }
 
 fn summary(id: Str, game: Game) -> Summary {
+  claim result.land.restored_plots == game.mine.restored_count()
+  claim result.land.open_plots == game.mine.stripped_count() - game.mine.restored_count()
+
   Summary {
     id,
     started: game.started,

@@ -82,6 +82,14 @@ pub fn Mine.is_restored(self, plot: Plot) -> Bool {
   @tons_at(:field(plot)) >= topsoil_tons
 }
 
+pub spec fn Mine.restored_count(self) -> Int {
+  range_list(0, plot_count).count(index => @is_restored(Plot { index }))
+}
+
+pub spec fn Mine.stripped_count(self) -> Int {
+  range_list(0, plot_count).count(index => @depth(Plot { index }) > 0)
+}
+
 pub fn Mine.dig(edit self, week: Week, block: Block, grade: Grade, to: Place) {
   // Nothing is on top of the block: no other block, no backfill and no replanted soil.
   claim if succeeds {
@@ -91,6 +99,11 @@ pub fn Mine.dig(edit self, week: Week, block: Block, grade: Grade, to: Place) {
   }
 
   claim if succeeds { @tons_at(to) == (old self).tons_at(to) + block.tons() }
+  claim @restored_count() == (old self).restored_count()
+  claim if succeeds {
+    @stripped_count() == (old self).stripped_count() + if block.level == 0 { 1 } else { 0 }
+  }
+
   claim if fails { identical(self, old self) }
 
   if block.level < @depth(block.plot) { fail Refusal.already_dug }
@@ -99,6 +112,12 @@ pub fn Mine.dig(edit self, week: Week, block: Block, grade: Grade, to: Place) {
 
   @stock.receive(week, block, grade, to)
   @depths[block.plot.index] += 1
+  proof count_differs_at(
+    range_list(0, plot_count),
+    block.plot.index,
+    index => @depth(Plot { index }) > 0,
+    index => (old self).depth(Plot { index }) > 0,
+  )
 }
 
 // Moves rock or soil that's already been dug.
@@ -109,6 +128,8 @@ pub fn Mine.haul(edit self, week: Week, from: Place, to: Place, tons: Int) {
       and @tons_at(to) == (old self).tons_at(to) + tons
   }
 
+  claim @restored_count() == (old self).restored_count()
+  claim @stripped_count() == (old self).stripped_count()
   claim if fails { identical(self, old self) }
 
   if from is not :dump | :stockpile(_) { fail Refusal.no_such_route }
@@ -126,12 +147,20 @@ pub fn Mine.replant(edit self, week: Week, plot: Plot) {
       and (old self).tons_at(:topsoil(plot)) >= topsoil_tons
       and (old self).backfill_needed(plot) == 0)
   claim if succeeds { @is_restored(plot) } else { identical(self, old self) }
+  claim if succeeds { @restored_count() == (old self).restored_count() + 1 }
+  claim @stripped_count() == (old self).stripped_count()
 
   if @is_restored(plot) { fail Refusal.already_restored }
   if @depth(plot) == 0 or @tons_at(:topsoil(plot)) < topsoil_tons { fail Refusal.no_saved_topsoil }
   if @backfill_needed(plot) > 0 { fail Refusal.not_backfilled }
 
   @stock.transfer(week, :topsoil(plot), :field(plot), topsoil_tons)
+  proof count_differs_at(
+    range_list(0, plot_count),
+    plot.index,
+    index => @is_restored(Plot { index }),
+    index => (old self).is_restored(Plot { index }),
+  )
 }
 
 fn Mine.is_covered(self, plot: Plot) -> Bool {

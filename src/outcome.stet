@@ -49,7 +49,14 @@ pub fn Money.total(self) -> Int {
 // A plot is open from when it's stripped until it's restored.
 pub data Land { open_plots: Int, restored_plots: Int }
 
+pub spec fn Land.describes(self, mine: Mine) -> Bool {
+  @restored_plots == mine.restored_count()
+    and @open_plots + @restored_plots == mine.stripped_count()
+}
+
 pub fn land_of(mine: Mine) -> Land {
+  claim result.describes(mine)
+
   plots = grid.all_plots()
   Land {
     open_plots: plots.count(plot => mine.depth(plot) > 0 and not mine.is_restored(plot)),
@@ -59,6 +66,25 @@ pub fn land_of(mine: Mine) -> Land {
 
 // The land and the stockpiles are as they stood at the end of the week.
 pub data Outcome { sailing: Sailing?, money: Money, land: Land, stockpiles: List<Material> }
+
+// What's sold, or fined for, is what's aboard that week's ship.
+pub spec fn Outcome.pays_for_ship(self, mine: Mine, week: Week) -> Bool {
+  if ships.at_berth(week) is some(ship) {
+    sailing = ship.sail(mine.stock.held(:ship(ship.number)))
+    @sailing == sailing and @money.sales == sailing.paid and @money.fines == -sailing.fine
+  } else {
+    @sailing is none and @money.sales == 0 and @money.fines == 0
+  }
+}
+
+// A bond is paid for each plot that was stripped, and comes back for each that was restored.
+pub spec fn Outcome.pays_for_land(self, before: Mine, after: Mine) -> Bool {
+  @land.describes(after)
+    and @money.bonds_paid
+      == -prices.bond_per_plot * (after.stripped_count() - before.stripped_count())
+    and @money.bonds_returned
+      == prices.bond_per_plot * (after.restored_count() - before.restored_count())
+}
 
 pub fn work_week(
   edit mine: Mine,
@@ -71,15 +97,8 @@ pub fn work_week(
     work.records((old mine).stock.ledger, mine.stock.ledger, week, orders, ground)
   }
 
-  // What's sold is what's aboard that week's ship.
-  claim if succeeds {
-    result.money.sales
-      == if ships.at_berth(week) is some(ship) {
-        ship.sail(mine.stock.held(:ship(ship.number))).paid
-      } else {
-        0
-      }
-  }
+  claim if succeeds { result.pays_for_ship(mine, week) }
+  claim if succeeds { result.pays_for_land(old mine, mine) }
 
   earlier_moves = mine.stock.ledger.size
   work.carry_out(edit mine, week, orders, ground)
@@ -96,7 +115,18 @@ pub fn work_week(
     bonds_returned: 0,
   }
 
-  for move in mine.stock.ledger[earlier_moves..] { money.charge_for(move) }
+  moves = mine.stock.ledger[earlier_moves..]
+  for at, move in moves {
+    invariant money.bonds_paid
+      == -prices.bond_per_plot
+        * moves[..at].count(each => each.from is :block(dug) and dug.level == 0)
+    invariant money.bonds_returned
+      == prices.bond_per_plot * moves[..at].count(each => each.to is :field(_))
+
+    money.charge_for(move)
+  }
+
+  prove mine.stock.ledger == (old mine).stock.ledger + moves
 
   stockpiles = List.filled_by(stockpile_count, at => mine.stock.held(:stockpile(at + 1)))
   Outcome { sailing, money, land: land_of(mine), stockpiles }

@@ -16,7 +16,15 @@ pub data LandView { open_plots: Int, restored_plots: Int, restored_hectares: Hun
 
 const hectares_per_plot: Hundredths = 0.25
 
+pub spec fn LandView.shows(self, land: Land) -> Bool {
+  @open_plots == land.open_plots
+    and @restored_plots == land.restored_plots
+    and @restored_hectares.units == 25 * land.restored_plots
+}
+
 pub fn land_view(land: Land) -> LandView {
+  claim result.shows(land)
+
   LandView {
     open_plots: land.open_plots,
     restored_plots: land.restored_plots,
@@ -36,20 +44,22 @@ pub data OutcomeView {
 
 pub OutcomeView is Json { writes_null = true }
 
-pub fn outcome_view(result: Outcome) -> OutcomeView {
+pub fn outcome_view(worked: Outcome) -> OutcomeView {
+  claim result.money == worked.money and result.land.shows(worked.land)
+
   OutcomeView {
-    earned: result.money.total(),
-    money: result.money,
-    sailing: result.sailing.map(sailing => SailingView {
+    earned: worked.money.total(),
+    money: worked.money,
+    sailing: worked.sailing.map(sailing => SailingView {
       ship: sailing.ship,
       tons: sailing.cargo.tons,
       grade: sailing.cargo.grade(),
       is_on_grade: sailing.is_on_grade,
     }),
     stockpiles: List.filled_by(
-      result.stockpiles.size,
-      at => holding(:stockpile(at + 1), result.stockpiles[at]),
+      worked.stockpiles.size,
+      at => holding(:stockpile(at + 1), worked.stockpiles[at]),
     ),
-    land: land_view(result.land),
+    land: land_view(worked.land),
   }
 }

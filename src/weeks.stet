@@ -26,6 +26,9 @@ DugView is Json { writes_null = true }
 data ReportView is Json { week: Int, dug: List<DugView>, outcome: OutcomeView }
 
 fn report_view(week: Week, report: Report) -> ReportView {
+  claim result.outcome.money == report.outcome.money
+    and result.outcome.land.shows(report.outcome.land)
+
   dug = report.dug.map(each => {
     DugView {
       plot: each.block.plot,

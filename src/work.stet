@@ -66,6 +66,15 @@ spec fn is_entry(move: Move, week: Week, order: Order, ground: Ground) -> Bool {
   }
 }
 
+pub spec fn tracks_land(before: Mine, after: Mine) -> Bool {
+  after.restored_count() - after.stock.ledger.count(move => move.to is :field(_))
+      == before.restored_count() - before.stock.ledger.count(move => move.to is :field(_))
+    and after.stripped_count()
+        - after.stock.ledger.count(move => move.from is :block(dug) and dug.level == 0)
+      == before.stripped_count()
+        - before.stock.ledger.count(move => move.from is :block(dug) and dug.level == 0)
+}
+
 // If an order is refused, those before it stay done, so try a new schedule on a copy of the mine.
 pub fn carry_out(edit mine: Mine, week: Week, orders: [Order], ground: Ground) {
   claim if succeeds {
@@ -76,9 +85,13 @@ pub fn carry_out(edit mine: Mine, week: Week, orders: [Order], ground: Ground) {
     records((old mine).stock.ledger, mine.stock.ledger, week, orders, ground)
   }
 
+  // The ledger shows each plot that was stripped or restored.
+  claim if succeeds { tracks_land(old mine, mine) }
+
   var trucked = 0
   for at, order in orders {
     invariant records((old mine).stock.ledger, mine.stock.ledger, week, orders[..at], ground)
+    invariant tracks_land(old mine, mine)
 
     {
       match order {
