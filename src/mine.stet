@@ -182,3 +182,22 @@ fn Mine.check_delivery(self, week: Week, from: Place, to: Place, tons: Int) {
     :block(_) | :topsoil(_) | :dump | :stockpile(_) | :field(_) => {}
   }
 }
+
+pub proof fn depth_counts_digs(mine: Mine, plot: Plot) {
+  claim mine.depth(plot)
+    == mine.stock.ledger.count(move => move.from is :block(dug) and dug.plot == plot)
+
+  prove is_top_down(mine.stock.ledger, plot.index, mine.depth(plot))
+
+  levels_count_digs(mine.stock.ledger, plot)
+}
+
+proof fn levels_count_digs(ledger: [Move], plot: Plot) {
+  claim ledger.filter_map(move => if move.from is :block(dug) and dug.plot.index == plot.index {
+    dug.level
+  } else {
+    none
+  }).size == ledger.count(move => move.from is :block(dug) and dug.plot == plot)
+
+  if ledger.size > 0 { levels_count_digs(ledger[..ledger.size - 1], plot) }
+}

@@ -5,6 +5,7 @@ import ./grid { Block, Level, Plot, rock_tons, topsoil_tons }
 import ./ground { Ground, topsoil_grade }
 import ./mine { Mine }
 import ./place { Place }
+import ./playable { can_work, is_allowed, trips_for, trips_made }
 import ./refusal { Refusal }
 import ./stock { Move }
 
@@ -77,6 +78,10 @@ pub spec fn tracks_land(before: Mine, after: Mine) -> Bool {
 
 // If an order is refused, those before it stay done, so try a new schedule on a copy of the mine.
 pub fn carry_out(edit mine: Mine, week: Week, orders: [Order], ground: Ground) {
+  // No grade has any say in whether the orders are accepted, or in where the tons then are.
+  claim succeeds == can_work(trips_made(old mine), week, orders)
+  claim if succeeds { trips_made(mine) == trips_made(old mine) + trips_for(orders) }
+
   claim if succeeds {
     orders.sum(order => order.truck_tons()) <= truck_tons_per_week
   }
@@ -92,18 +97,30 @@ pub fn carry_out(edit mine: Mine, week: Week, orders: [Order], ground: Ground) {
   for at, order in orders {
     invariant records((old mine).stock.ledger, mine.stock.ledger, week, orders[..at], ground)
     invariant tracks_land(old mine, mine)
+    invariant trips_made(mine) == trips_made(old mine) + trips_for(orders[..at])
+    invariant can_work(trips_made(old mine), week, orders[..at])
+    invariant trucked == orders[..at].sum(each => each.truck_tons())
 
     {
-      match order {
-        :dig(dig) => mine.dig(week, dig.block(), ground.grade(dig.block()), dig.to)
-        :haul(haul) => mine.haul(week, haul.from, haul.to, haul.tons)
-        :replant(replant) => mine.replant(week, replant.plot)
-      }
-
+      obey(edit mine, week, order, ground)
       trucked += order.truck_tons()
       if trucked > truck_tons_per_week { fail Refusal.trucks_are_busy }
     } catch refusal {
       fail BadOrder { week, number: at + 1, refusal }
     }
+  }
+}
+
+fn obey(edit mine: Mine, week: Week, order: Order, ground: Ground) {
+  claim succeeds == is_allowed(trips_made(old mine), week, order)
+  claim if succeeds {
+    trips_made(mine) == trips_made(old mine) + trips_for([order])
+  }
+
+  proof playable.trips_add_up(mine)
+  match order {
+    :dig(dig) => mine.dig(week, dig.block(), ground.grade(dig.block()), dig.to)
+    :haul(haul) => mine.haul(week, haul.from, haul.to, haul.tons)
+    :replant(replant) => mine.replant(week, replant.plot)
   }
 }
