@@ -8,3 +8,5 @@ limits src/main.stet
   may edit ($DATA or data) including $MORE_DATA
   // The real ground is used to play a week, and for nothing else.
   only src/weeks may use src/plateau.stet, src/game.Game.play
+  // The rules in src/state.stet are proved for every change.
+  nobody may use saved_state.Tx.skip_proof

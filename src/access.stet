@@ -59,6 +59,10 @@ pub fn keeps_history(viewer: Viewer, before: Private<Game>, after: Private<Game>
     and later.continues(earlier)
 }
 
+pub spec fn is_playable(stored: Private<Game>) -> Bool {
+  if stored.read(private_rows.read_as(stored.owner)) is some(saved) { saved.is_playable() }
+}
+
 pub fn find_game(caller: SignedIn<Text>, id: Str) -> Game {
   game(database.state(), viewer_for(caller), id)
 }

@@ -6,6 +6,7 @@ import ./ground { Grade, Ground }
 import ./mine { Mine }
 import ./outcome { Outcome }
 import ./place { Place }
+import ./playable { can_play, trips_made }
 import ./refusal { Refusal }
 import ./survey { Borehole, Survey }
 import ./work { Orders }
@@ -27,10 +28,22 @@ pub type Game {
   claim @survey.days_passed == @reports.size * days_per_week
   claim @reports.size + @plans.size == season_weeks
   claim every at, plan in @plans { plan.week == @reports.size + at + 1 }
+  claim every method {
+    if (old self).is_playable() { @is_playable() }
+  }
 
 pub Game is store.Row
 
+// The rest of the season can be carried out, whatever is in the ground. state.stet proves this of
+// every saved game. As a claim on the type, it would have to be tested each time that one is
+// loaded.
+pub spec fn Game.is_playable(self) -> Bool { can_play(trips_made(@mine), @plans) }
+
 pub fn Game.new(now: Moment) -> Game {
+  claim result.is_playable() by {
+    playable.idle_weeks_can_be_played(trips_made(result.mine), result.plans)
+  }
+
   plans = List.filled_by(season_weeks, at => Plan { week: at + 1, orders: [] })
   Game { started: now, survey: Survey(), mine: Mine(), plans, reports: [] }
 }
@@ -48,25 +61,41 @@ pub fn Game.order_borehole(edit self, plot: Plot) -> Borehole { @survey.order(pl
 pub fn Game.reschedule(edit self, changes: [Plan]) {
   claim identical(self, Game { ..old self, plans: @plans })
   claim if fails { @plans == old @plans }
+  claim if succeeds { @plans == revised(old @plans, changes) }
+
+  // A change is refused just if it's to the past, or leaves an order that can't be carried out.
+  claim succeeds
+    == ((every change in changes { change.week > @weeks_played() })
+      and can_play(trips_made(@mine), revised(old @plans, changes)))
 
   if changes.any(change => change.week <= @weeks_played()) { fail Refusal.week_is_over }
   plans = @plans.map(plan => changes.first_where(change => change.week == plan.week) else plan)
 
   // Blocks weigh the same whatever they're made of, so any ground will do for a rehearsal.
   var rehearsal = copy @mine
-  for plan in plans {
+  for at, plan in plans {
+    invariant can_play(trips_made(@mine), plans) == can_play(trips_made(rehearsal), plans[at..])
+
     work.carry_out(edit rehearsal, plan.week, plan.orders, ground.unknown)
   }
 
   @plans = plans
 }
 
+spec fn revised(plans: [Plan], changes: [Plan]) -> [Plan] {
+  plans.map(plan => changes.first_where(change => change.week == plan.week) else plan)
+}
+
 // How each of the plans would turn out if the estimates were right. Returns none if there are no
 // samples yet.
 pub fn Game.forecast(self) -> List<Outcome>? {
+  claim if @is_playable() { outcome.work_week never failed }
+
   estimated = try @survey.estimated_ground()
   var imagined = copy @mine, outcomes = List<Outcome>()
-  for plan in @plans {
+  for at, plan in @plans {
+    invariant if @is_playable() { can_play(trips_made(imagined), @plans[at..]) }
+
     outcomes.push(work_rehearsed(edit imagined, plan, @survey, estimated))
   }
 
@@ -77,6 +106,8 @@ pub fn Game.forecast(self) -> List<Outcome>? {
 pub fn Game.play(edit self, week: Week, real: Ground) -> Report {
   claim succeeds == (week == (old self).weeks_played() + 1)
   claim if succeeds { @reports == old @reports + [result] } else { identical(self, old self) }
+  claim if (old self).is_playable() { outcome.work_week never failed }
+  claim @continues(old self)
 
   // The ledger gains that week's orders, with each block at its real grade.
   claim if succeeds {
@@ -125,6 +156,7 @@ pub fn Game.continues(self, earlier: Game) -> Bool {
     and ledger[earlier_ledger.size..].all(move => move.week > earlier.weeks_played())
 }
 
+// `play` and `forecast` each claim that a playable game never reaches this panic.
 fn work_rehearsed(edit worked: Mine, plan: Plan, drilled: Survey, assumed: Ground) -> Outcome {
   outcome.work_week(edit worked, plan.week, plan.orders, drilled.boreholes, assumed) catch _ {
     panic("a plan is only saved once it's been rehearsed")

@@ -6,6 +6,7 @@ import ./ground { Ground }
 import ./material { Material }
 import ./mine { Mine }
 import ./place { stockpile_count }
+import ./playable { can_work, trips_for, trips_made }
 import ./ships { Sailing }
 import ./stock { Move }
 import ./survey { Borehole }
@@ -93,6 +94,8 @@ pub fn work_week(
   boreholes: [Borehole],
   ground: Ground,
 ) -> Outcome {
+  claim succeeds == can_work(trips_made(old mine), week, orders)
+  claim if succeeds { trips_made(mine) == trips_made(old mine) + trips_for(orders) }
   claim if succeeds {
     work.records((old mine).stock.ledger, mine.stock.ledger, week, orders, ground)
   }

@@ -1,6 +1,7 @@
 // README.md's rules for orders, stated for claims, and in tons alone. The code in mine.stet and
 // work.stet is proved to accept just what these do, so keep the two apart.
 import ./calendar { Week }
+import ./game { Plan }
 import ./grid { Block, Plot, rock_tons, topsoil_tons }
 import ./mine { Mine, backfill_percent }
 import ./place { Place, is_route }
@@ -73,6 +74,20 @@ pub spec fn can_work(done: [Trip], week: Week, orders: [Order]) -> Bool {
   opaque
   orders.sum(order => order.truck_tons()) <= truck_tons_per_week
     and every at, order in orders { is_allowed(done + trips_for(orders[..at]), week, order) }
+}
+
+pub spec fn can_play(done: [Trip], plans: [Plan]) -> Bool {
+  first = plans.first() else return true
+  can_work(done, first.week, first.orders) and can_play(done + trips_for(first.orders), plans[1..])
+}
+
+pub proof fn idle_weeks_can_be_played(done: [Trip], plans: [Plan]) {
+  require every plan in plans { plan.orders.is_empty() }
+  claim can_play(done, plans)
+
+  if plans.size > 0 {
+    idle_weeks_can_be_played(done + trips_for(plans[0].orders), plans[1..])
+  }
 }
 
 // A mine's own figures are those that its trips add up to.

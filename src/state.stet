@@ -11,6 +11,14 @@ const max_games = 100
 pub type State { pub games: store.Table<(Text, Text), Private<Game>> = store.Table() }
 pub State is store.Tables
 
+spec fn State.is_valid(self) -> Bool {
+  every key: (Text, Text) {
+    if @games.row(key) is some(row) { access.is_playable(row) }
+  }
+}
+
+pub proof fn new_state_is_valid() { claim State {}.is_valid() }
+
 pub const database = saved_state.Database<State>.new()
 
 // Deletes a removed member's games. The library calls it as that member.
@@ -50,5 +58,10 @@ pub State is saved_state.Stored {
       games.count_under(tx.user_id) <= max_games,
       message: "You have too many games. Delete one first.",
     )
+
+    // Every saved schedule can be played.
+    if not tx.skips_proof {
+      proved require if before.is_valid() { after.is_valid() }
+    }
   }
 }
