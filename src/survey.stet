@@ -93,6 +93,13 @@ pub fn Survey.samples(self) -> List<Sample> {
     }
   }
 
+  // None that's due is left out, or used twice.
+  claim result.map(sample => sample.plot)
+    == @boreholes.filter(hole => hole.drilled_on + lab_days <= @days_passed).map(hole => hole.plot)
+  claim every hole in @boreholes {
+    if hole.core is some(core) { result.has(Sample { plot: hole.plot, core }) }
+  }
+
   @boreholes.filter_map(hole => Sample { plot: hole.plot, core: try hole.core })
 }
 
