@@ -40,6 +40,12 @@ pub fn read_game(viewer: Viewer, stored: Private<Game>) -> Game? {
 
 // Someone else's game gets 404, as if it didn't exist.
 pub fn game(state: State, viewer: Viewer, id: Str) -> Game {
+  claim if state.games.row((viewer.reader.owner, id))?.read(viewer.reader) is some(saved) {
+    succeeds and identical(result, saved)
+  } else {
+    fails
+  }
+
   stored = error.found(state.games.get(viewer.key(id)))
   error.found(read_game(viewer, stored))
 }
@@ -64,6 +70,12 @@ pub spec fn is_playable(stored: Private<Game>) -> Bool {
 }
 
 pub fn find_game(caller: SignedIn<Text>, id: Str) -> Game {
+  claim if succeeds {
+    any game(_, viewer, asked) returned found {
+      viewer.reader.owner == caller.id and asked == id and identical(result, found)
+    }
+  }
+
   game(database.state(), viewer_for(caller), id)
 }
 
@@ -78,6 +90,7 @@ pub fn change_game(
   database.write(request, caller, (state, tx) => {
     viewer = writer_for(tx)
     var played = game(state, viewer, id)
+    spec found = played
     response = change(edit played) catch failure {
       fail match failure {
         Refusal(refusal) => error.conflict("{refusal.reason}", code: "{refusal}")
@@ -88,6 +101,7 @@ pub fn change_game(
       }
     }
 
+    prove played.continues(found)
     save(edit state, viewer, id, played)
     response
   })

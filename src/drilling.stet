@@ -3,8 +3,8 @@ import json { Json }
 import server/http { Created, Request, Response, SignedIn }
 import server/verbs { Verbs }
 import ./access
-import ./estimate
-import ./grid { Plot }
+import ./estimate { Sample }
+import ./grid { Plot, plot_count }
 import ./ground { Core, Percent }
 import ./map
 import ./survey { Borehole }
@@ -18,7 +18,15 @@ pub fn add_routes(edit router: http.Router<Text>) {
 
 data LevelGrade { level: Int, alumina: Percent, silica: Percent }
 
+spec fn shows(levels: [LevelGrade], core: Core) -> Bool {
+  levels.size == core.size and every at, shown in levels {
+    shown.level == at + 1 and shown.alumina == core[at].alumina and shown.silica == core[at].silica
+  }
+}
+
 fn by_level(core: Core) -> List<LevelGrade> {
+  claim shows(result, core)
+
   List.filled_by(core.size, at => LevelGrade {
     level: at + 1,
     alumina: core[at].alumina,
@@ -57,7 +65,23 @@ data PlotEstimate { plot: Plot, nearest_sample: Plot, levels: List<LevelGrade> }
 data Estimates is Json { samples: Int, plots: List<PlotEstimate> }
 
 fn list_estimates(caller: SignedIn<Text>, id: Str) -> Estimates {
-  samples = access.find_game(caller, id).survey.samples()
+  claim if succeeds {
+    last access.find_game(caller, id) returned game
+      and result == estimates_from(game.survey.samples())
+  }
+
+  estimates_from(access.find_game(caller, id).survey.samples())
+}
+
+fn estimates_from(samples: [Sample]) -> Estimates {
+  claim result.samples == samples.size
+  claim result.plots.size == if samples.is_empty() { 0 } else { plot_count }
+  claim if estimate.ground_from(samples) is some(known) {
+    every index, shown in result.plots {
+      shown.plot.index == index and shows(shown.levels, known.core(shown.plot))
+    }
+  }
+
   estimated = estimate.ground_from(samples) else return Estimates { samples: 0, plots: [] }
   plots = grid.all_plots().map(plot => {
     nearest = samples.min_by(sample => sample.plot.distance_squared(plot))
@@ -69,5 +93,9 @@ fn list_estimates(caller: SignedIn<Text>, id: Str) -> Estimates {
 }
 
 fn show_map(caller: SignedIn<Text>, id: Str) -> Response {
+  claim before map.draw(drawn) {
+    last access.find_game(caller, id) returned game and identical(drawn, game)
+  }
+
   http.text(200, map.draw(access.find_game(caller, id)))
 }

@@ -1,6 +1,7 @@
 // One trainee's dry season on the plateau.
 import server/store
 import ./calendar { Week, days_per_week, season_weeks }
+import ./estimate
 import ./grid { Block, Plot }
 import ./ground { Grade, Ground }
 import ./mine { Mine }
@@ -28,6 +29,7 @@ pub type Game {
   claim @survey.days_passed == @reports.size * days_per_week
   claim @reports.size + @plans.size == season_weeks
   claim every at, plan in @plans { plan.week == @reports.size + at + 1 }
+  claim every method { @continues(old self) }
   claim every method {
     if (old self).is_playable() { @is_playable() }
   }
@@ -91,6 +93,13 @@ spec fn revised(plans: [Plan], changes: [Plan]) -> [Plan] {
 pub fn Game.forecast(self) -> List<Outcome>? {
   claim if @is_playable() { outcome.work_week never failed }
 
+  // Each week is worked on the estimates from this game's samples, and on no other ground.
+  claim (result is none) == @survey.samples().is_empty()
+  claim if result is some(weeks) { weeks.size == @plans.size }
+  claim before outcome.work_week(_, _, _, _, assumed) {
+    estimate.ground_from(@survey.samples()) == assumed
+  }
+
   estimated = try @survey.estimated_ground()
   var imagined = copy @mine, outcomes = List<Outcome>()
   for at, plan in @plans {
@@ -107,7 +116,6 @@ pub fn Game.play(edit self, week: Week, real: Ground) -> Report {
   claim succeeds == (week == (old self).weeks_played() + 1)
   claim if succeeds { @reports == old @reports + [result] } else { identical(self, old self) }
   claim if (old self).is_playable() { outcome.work_week never failed }
-  claim @continues(old self)
 
   // The ledger gains that week's orders, with each block at its real grade.
   claim if succeeds {
@@ -125,6 +133,13 @@ pub fn Game.play(edit self, week: Week, real: Ground) -> Report {
       } else {
         none
       })
+  }
+
+  // Its estimates are from the samples that the player had before that week.
+  claim if succeeds {
+    every dug in result.dug {
+      dug.estimated == estimate.ground_from((old @survey).samples())?.grade(dug.block)
+    }
   }
 
   if week <= @weeks_played() { fail Refusal.week_is_over }

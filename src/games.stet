@@ -49,7 +49,13 @@ fn list(caller: SignedIn<Text>, request: Request) -> Summaries {
   })
 }
 
-fn show(caller: SignedIn<Text>, id: Str) -> Summary { summary(id, access.find_game(caller, id)) }
+fn show(caller: SignedIn<Text>, id: Str) -> Summary {
+  claim if succeeds {
+    last access.find_game(caller, id) returned game and result == summary(id, game)
+  }
+
+  summary(id, access.find_game(caller, id))
+}
 
 fn delete(caller: SignedIn<Text>, request: Request, id: Str) -> Response {
   database.write(request, caller, (state, tx) => {

@@ -22,6 +22,12 @@ WeekAhead is Json { writes_null = true }
 data Schedule is Json { weeks: List<WeekAhead> }
 
 fn schedule_of(game: Game) -> Schedule {
+  claim result.weeks.size == game.plans.size
+  claim every at, ahead in result.weeks {
+    ahead.week == game.plans[at].week
+      and ahead.forecast == game.forecast().map(outcomes => views.outcome_view(outcomes[at]))
+  }
+
   forecast = game.forecast()
   var weeks = List<WeekAhead>()
   for at, plan in game.plans {
@@ -37,6 +43,10 @@ fn schedule_of(game: Game) -> Schedule {
 }
 
 fn show_schedule(caller: SignedIn<Text>, id: Str) -> Schedule {
+  claim if succeeds {
+    last access.find_game(caller, id) returned game and result == schedule_of(game)
+  }
+
   schedule_of(access.find_game(caller, id))
 }
 
@@ -52,6 +62,8 @@ fn change_schedule(
   change: ScheduleChange,
 ) -> Response {
   access.change_game(caller, request, id, game => {
+    claim if succeeds { identical(result, http.json_of(200, schedule_of(game))) }
+
     game.reschedule(change.weeks)
     http.json_of(200, schedule_of(game))
   })
