@@ -1,5 +1,6 @@
 // Plays whole seasons of random orders, beside a plain model that's written from README.md's rules.
 import random
+import ./estimate { Sample }
 import ./grid { Level }
 import ./ground { Hundredths }
 import ./material { Material }
@@ -28,6 +29,7 @@ data Model {
   heaps: Map<Text, Load> = Map(),
   dug: Map<Text, Int> = Map(),
   ledger: List<(Int, Text, Text, Load)> = [],
+  drilled_on: Map<Plot, Int> = Map(),
   trucked: Int = 0,
   profit: Int = 0,
 }
@@ -118,9 +120,18 @@ fn Model.apply(edit self, week: Int, order: Order) -> Bool {
   is_allowed and @trucked <= 65_000
 }
 
+// Returns false if the borehole isn't allowed.
+fn Model.drill(edit self, week: Int, plot: Plot) -> Bool {
+  day = max(@drilled_on.values().max() else 0, 7 * week - 7) + 1
+  if @drilled_on.has(plot) or day + 3 > 84 { return false }
+  @drilled_on[plot] = day
+  true
+}
+
 // Ends the week. If a ship sails with any cargo, returns its name and whether that was on grade.
 fn Model.sail(edit self, week: Int) -> (Text, Bool)? {
   @trucked = 0
+  @profit -= 20_000 * @drilled_on.count((_, day) => 7 * week - 7 < day <= 7 * week)
   for name, berth in berths {
     if berth.week != week { continue }
     cargo = @held(name)
@@ -132,6 +143,17 @@ fn Model.sail(edit self, week: Int) -> (Text, Bool)? {
   }
 
   none
+}
+
+fn Model.play(edit self, plan: Plan) {
+  for order in plan.orders { expect @apply(plan.week, order) }
+  _ = @sail(plan.week)
+}
+
+fn Model.expect_standing(self, worked: Outcome) {
+  restored = @heaps.count((name, _) => name.starts_with("field"))
+  expect worked.land == Land { open_plots: @dug.size - restored, restored_plots: restored }
+  expect worked.stockpiles.map(load_of) == [1, 2, 3].map(n => @held("stockpile:{n}"))
 }
 
 fn Model.expect_same(self, game: Game) {
@@ -149,10 +171,7 @@ fn Model.expect_same(self, game: Game) {
   expect reported
     == @ledger.filter(move => move.1.starts_with("block")).map(move => (move.1, move.2, move.3))
 
-  restored = @heaps.count((name, _) => name.starts_with("field"))
-  latest = game.reports.last() else return
-  expect latest.outcome.land == Land { open_plots: @dug.size - restored, restored_plots: restored }
-  expect latest.outcome.stockpiles.map(load_of) == [1, 2, 3].map(n => @held("stockpile:{n}"))
+  if game.reports.last() is some(latest) { @expect_standing(latest.outcome) }
 }
 
 // On the real plateau a random cargo is seldom on grade. Here every block is near the ships'
@@ -292,13 +311,58 @@ test "any week can be revised unless that breaks a later one, and what's saved i
       }
 
       _ = game.play(week, real)
-      for order in plans.remove(0).orders { expect model.apply(week, order) }
-      _ = model.sail(week)
+      model.play(plans.remove(0))
       model.expect_same(game)
     }
   }
 
   expect accepted > 2_000 and broke_a_later_week > 200  // Otherwise these would test little.
+}
+
+test "a forecast is what would happen on the estimates from just the results that are due" {
+  var forecasts = 0
+  for seed in 0..10 {
+    var rng = random.new(seed)
+    real = marginal_ground(edit rng)
+    var game = Game(Moment.epoch()), model = Model(real)
+    for week in 1..=12 {
+      for _ in 0..rng.below(10) {
+        plot = Plot { index: rng.below(80) }
+        var is_accepted = true
+        _ = game.order_borehole(plot) catch _ { is_accepted = false }
+        expect is_accepted == model.drill(week, plot)
+      }
+
+      for _ in 0..60 {
+        game.reschedule(random_revision(edit rng, model, game.plans)) catch _ {}
+      }
+
+      samples = model.drilled_on.filter_map((plot, day) => if day + 3 <= 7 * week - 7 {
+        Sample { plot, core: real.core(plot) }
+      } else {
+        none
+      })
+
+      if estimate.ground_from(samples) is some(estimated) {
+        var imagined = Model { ..model, ground: Frozen.of(estimated) }
+        for at, ahead in game.forecast() else panic("there are samples") {
+          imagined.profit = 0
+          imagined.play(game.plans[at])
+          expect ahead.money.total() == imagined.profit
+          imagined.expect_standing(ahead)
+          forecasts += 1
+        }
+      } else {
+        expect game.forecast() is none
+      }
+
+      model.play(game.plans[0])
+      _ = game.play(week, real)
+      model.expect_same(game)
+    }
+  }
+
+  expect forecasts > 500
 }
 
 test "a game doesn't continue another if its ledger for a past week has changed" {
