@@ -10,7 +10,7 @@ import ./place { Place }
 import ./playable { can_play, trips_made }
 import ./refusal { Refusal }
 import ./survey { Borehole, Survey }
-import ./work { Orders }
+import ./work { Order, Orders }
 
 pub data Plan { week: Week, orders: Orders }
 
@@ -126,14 +126,7 @@ pub fn Game.play(edit self, week: Week, real: Ground) -> Report {
   claim if succeeds { result.outcome.pays_for_land(old @mine, @mine) }
 
   // The report lists the same blocks, places and grades.
-  claim if succeeds {
-    result.dug.map(dug => (dug.block, dug.to, dug.actual))
-      == (old @plans)[0].orders.filter_map(order => if order is :dig(dig) {
-        (dig.block(), dig.to, real.grade(dig.block()))
-      } else {
-        none
-      })
-  }
+  claim if succeeds { lists_digs(result.dug, (old @plans)[0].orders, real) }
 
   // Its estimates are from the samples that the player had before that week.
   claim if succeeds {
@@ -148,17 +141,31 @@ pub fn Game.play(edit self, week: Week, real: Ground) -> Report {
   estimated = @survey.estimated_ground()
   plan = @plans.remove(0)
   worked = work_rehearsed(edit @mine, plan, @survey, real)
+  report = Report { dug: blocks_dug(plan.orders, estimated, real), outcome: worked }
+  @reports.push(report)
+  @survey.pass_week(real)
+  report
+}
 
-  dug = plan.orders.filter_map(order => {
+spec fn lists_digs(listed: [Dug], orders: [Order], real: Ground) -> Bool {
+  opaque
+  listed.map(dug => (dug.block, dug.to, dug.actual))
+    == orders.filter_map(order => if order is :dig(dig) {
+      (dig.block(), dig.to, real.grade(dig.block()))
+    } else {
+      none
+    })
+}
+
+fn blocks_dug(orders: [Order], estimated: Ground?, real: Ground) -> List<Dug> {
+  claim lists_digs(result, orders, real)
+  claim every dug in result { dug.estimated == estimated?.grade(dug.block) }
+
+  orders.filter_map(order => {
     :dig(dig) = order else return none
     block = dig.block()
     Dug { block, to: dig.to, estimated: estimated?.grade(block), actual: real.grade(block) }
   })
-
-  report = Report { dug, outcome: worked }
-  @reports.push(report)
-  @survey.pass_week(real)
-  report
 }
 
 // Whether this game has all that `earlier` had drilled, reported and recorded, unchanged, and has

@@ -16,6 +16,8 @@ import ./briefing
 import ./drilling
 import ./games
 import ./planning
+import ./plateau
+import ./privacy
 import ./records
 import ./state { database }
 import ./weeks
@@ -23,6 +25,9 @@ import ./weeks
 // A saved game can only be read for its player, once they've signed in or in a change that's made
 // for them. That takes this claim and those in access.stet.
 claim never uses private_rows.read_as except [access.viewer_for, access.writer_for]
+
+// The real ground is used by the route that plays a week, which sends nothing but the report.
+claim never uses plateau.real_ground except [weeks.play]
 
 fn add_routes(edit router: http.Router<Text>) {
   accounts.add_routes(edit router)

@@ -71,8 +71,12 @@ pub data Outcome { sailing: Sailing?, money: Money, land: Land, stockpiles: List
 // What's sold, or fined for, is what's aboard that week's ship.
 pub spec fn Outcome.pays_for_ship(self, mine: Mine, week: Week) -> Bool {
   if ships.at_berth(week) is some(ship) {
-    sailing = ship.sail(mine.stock.held(:ship(ship.number)))
-    @sailing == sailing and @money.sales == sailing.paid and @money.fines == -sailing.fine
+    cargo = mine.stock.held(:ship(ship.number))
+    cargo.tons <= ship.tons
+      and @sailing is some(sailing)
+      and sailing == ship.sail(cargo)
+      and @money.sales == sailing.paid
+      and @money.fines == -sailing.fine
   } else {
     @sailing is none and @money.sales == 0 and @money.fines == 0
   }
@@ -105,6 +109,19 @@ pub fn work_week(
 
   earlier_moves = mine.stock.ledger.size
   work.carry_out(edit mine, week, orders, ground)
+  moves = mine.stock.ledger[earlier_moves..]
+  prove mine.stock.ledger == (old mine).stock.ledger + moves
+  settle(mine, week, moves, boreholes)
+}
+
+// Counts up a week whose moves have been made.
+fn settle(mine: Mine, week: Week, moves: [Move], boreholes: [Borehole]) -> Outcome {
+  claim result.pays_for_ship(mine, week) and result.land.describes(mine)
+  claim result.money.bonds_paid
+    == -prices.bond_per_plot * moves.count(move => move.from is :block(dug) and dug.level == 0)
+  claim result.money.bonds_returned
+    == prices.bond_per_plot * moves.count(move => move.to is :field(_))
+
   sailing = ships.at_berth(week).map(ship => ship.sail(mine.stock.held(:ship(ship.number))))
 
   var money = Money {
@@ -118,7 +135,6 @@ pub fn work_week(
     bonds_returned: 0,
   }
 
-  moves = mine.stock.ledger[earlier_moves..]
   for at, move in moves {
     invariant money.bonds_paid
       == -prices.bond_per_plot
@@ -128,8 +144,6 @@ pub fn work_week(
 
     money.charge_for(move)
   }
-
-  prove mine.stock.ledger == (old mine).stock.ledger + moves
 
   stockpiles = List.filled_by(stockpile_count, at => mine.stock.held(:stockpile(at + 1)))
   Outcome { sailing, money, land: land_of(mine), stockpiles }

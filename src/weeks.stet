@@ -26,6 +26,7 @@ DugView is Json { writes_null = true }
 data ReportView is Json { week: Int, dug: List<DugView>, outcome: OutcomeView }
 
 fn report_view(week: Week, report: Report) -> ReportView {
+  claim never uses plateau.real_ground
   claim result.outcome.money == report.outcome.money
     and result.outcome.land.shows(report.outcome.land)
 
@@ -45,6 +46,10 @@ fn report_view(week: Week, report: Report) -> ReportView {
 
 fn play(caller: SignedIn<Text>, request: Request, id: Str, week: Week) -> Response {
   access.change_game(caller, request, id, game => {
+    claim if succeeds {
+      identical(result, http.json_of(200, report_view(week, game.reports[week - 1])))
+    }
+
     http.json_of(200, report_view(week, game.play(week, plateau.real_ground())))
   })
 }

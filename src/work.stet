@@ -93,10 +93,16 @@ pub fn carry_out(edit mine: Mine, week: Week, orders: [Order], ground: Ground) {
   // The ledger shows each plot that was stripped or restored.
   claim if succeeds { tracks_land(old mine, mine) }
 
+  // This lets privacy.stet compare two runs.
+  claim if succeeds {
+    identical(after_orders(old mine, week, orders, ground), some(mine))
+  }
+
   var trucked = 0
   for at, order in orders {
     invariant records((old mine).stock.ledger, mine.stock.ledger, week, orders[..at], ground)
     invariant tracks_land(old mine, mine)
+    invariant identical(after_orders(old mine, week, orders[..at], ground), some(mine))
     invariant trips_made(mine) == trips_made(old mine) + trips_for(orders[..at])
     invariant can_work(trips_made(old mine), week, orders[..at])
     invariant trucked == orders[..at].sum(each => each.truck_tons())
@@ -123,4 +129,17 @@ fn obey(edit mine: Mine, week: Week, order: Order, ground: Ground) {
     :haul(haul) => mine.haul(week, haul.from, haul.to, haul.tons)
     :replant(replant) => mine.replant(week, replant.plot)
   }
+}
+
+// Only proofs call this.
+fn after_order(mine: Mine, week: Week, order: Order, ground: Ground) -> Mine? {
+  var worked = copy mine
+  obey(edit worked, week, order, ground) catch _ { return none }
+  worked
+}
+
+// The mine that those orders leave, or none if one is refused.
+pub spec fn after_orders(mine: Mine, week: Week, orders: [Order], ground: Ground) -> Mine? {
+  last = orders.last() else return mine
+  after_order(try after_orders(mine, week, orders[..orders.size - 1], ground), week, last, ground)
 }
