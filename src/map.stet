@@ -1,4 +1,5 @@
 // Draws the plateau as text, as one player knows it.
+import ./estimate
 import ./game { Game }
 import ./grid { Plot, columns, rows }
 import ./ground { Grade, Ground }
@@ -9,6 +10,8 @@ const cutoff = Grade { alumina: 42, silica: 5 }
 const cell_width = 5
 
 pub fn draw(game: Game) -> Text {
+  claim before cell(_, shown, _) { shown == estimate.ground_from(game.survey.samples()) }
+
   estimated = game.survey.estimated_ground()
   letters = List.filled_by(columns, column => " {grid.column_letter(column)}")
   var lines: List<Text> = [draw_line(" ", letters)]

@@ -25,6 +25,11 @@ data MineView is Json { plots: List<PlotView>, places: List<Holding> }
 
 // This leaves out the plots that are untouched, and the places that are empty.
 fn show_mine(caller: SignedIn<Text>, id: Str) -> MineView {
+  claim if succeeds {
+    last access.find_game(caller, id) returned game
+      and every shown in result.plots { shown.is_restored == game.mine.is_restored(shown.plot) }
+  }
+
   mine = access.find_game(caller, id).mine
   plots = grid.all_plots().filter(plot => mine.depth(plot) > 0).map(plot => {
     PlotView {

@@ -55,5 +55,11 @@ fn play(caller: SignedIn<Text>, request: Request, id: Str, week: Week) -> Respon
 }
 
 fn show_report(caller: SignedIn<Text>, id: Str, week: Week) -> ReportView {
+  claim if succeeds {
+    last access.find_game(caller, id) returned game
+      and game.reports.get(week - 1) is some(report)
+      and result == report_view(week, report)
+  }
+
   report_view(week, error.found(access.find_game(caller, id).reports.get(week - 1)))
 }
