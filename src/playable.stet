@@ -4,7 +4,7 @@ import ./calendar { Week }
 import ./game { Plan }
 import ./grid { Block, Plot, rock_tons, topsoil_tons }
 import ./mine { Mine, backfill_percent }
-import ./place { Place, is_route }
+import ./place { Place }
 import ./ships
 import ./work { Order, truck_tons_per_week }
 
@@ -43,18 +43,23 @@ spec fn blocks_dug(done: [Trip], plot: Plot) -> Int {
 
 spec fn rock_dug(done: [Trip], plot: Plot) -> Int { max(blocks_dug(done, plot) - 1, 0) * rock_tons }
 
-spec fn has_room(done: [Trip], week: Week, trip: Trip) -> Bool {
-  is_route(trip.from, trip.to) and match trip.to {
-    :ship(number) => ships.numbered(number).week == week
+spec fn can_take(done: [Trip], week: Week, trip: Trip) -> Bool {
+  match trip.to {
+    :dump | :stockpile(_) => trip.from != trip.to
+    :topsoil(plot) => trip.from == :block(Block { plot, level: 0 })
+    :field(plot) => trip.from == :topsoil(plot)
+    :ship(number) => trip.from is :stockpile(_)
+      and ships.numbered(number).week == week
       and tons_at(done, trip.to) + trip.tons <= ships.numbered(number).tons
-    :pit(plot) => tons_at(done, :field(plot)) == 0
+    :pit(plot) => not (trip.from is :block(dug) and dug.plot == plot)
+      and tons_at(done, :field(plot)) == 0
       and tons_at(done, trip.to) + trip.tons <= rock_dug(done, plot)
-    :block(_) | :topsoil(_) | :dump | :stockpile(_) | :field(_) => true
+    :block(_) => false
   }
 }
 
 pub spec fn is_allowed(done: [Trip], week: Week, order: Order) -> Bool {
-  has_room(done, week, trip_for(order)) and match order {
+  can_take(done, week, trip_for(order)) and match order {
     :dig(dig) => blocks_dug(done, dig.plot) == dig.level
       and tons_at(done, :pit(dig.plot)) == 0
       and tons_at(done, :field(dig.plot)) == 0
@@ -69,10 +74,14 @@ pub spec fn is_allowed(done: [Trip], week: Week, order: Order) -> Bool {
   }
 }
 
+pub spec fn trucked_for(order: Order) -> Int {
+  if order is :haul(haul) and haul.to is :ship(_) { 0 } else { trip_for(order).tons }
+}
+
 // Whether a week's orders can be carried out, after the trips that are done.
 pub spec fn can_work(done: [Trip], week: Week, orders: [Order]) -> Bool {
   opaque
-  orders.sum(order => order.truck_tons()) <= truck_tons_per_week
+  orders.sum(order => trucked_for(order)) <= truck_tons_per_week
     and every at, order in orders { is_allowed(done + trips_for(orders[..at]), week, order) }
 }
 

@@ -30,6 +30,8 @@ pub fn Dig.block(self) -> Block { Block { plot: @plot, level: @level } }
 
 // Ships are loaded by rail, and everything else takes the trucks.
 pub fn Order.truck_tons(self) -> Int {
+  claim result == playable.trucked_for(self)
+
   match self {
     :dig(dig) => dig.block().tons()
     :haul(haul) => if haul.to is :ship(_) { 0 } else { haul.tons }
@@ -105,7 +107,7 @@ pub fn carry_out(edit mine: Mine, week: Week, orders: [Order], ground: Ground) {
     invariant identical(after_orders(old mine, week, orders[..at], ground), some(mine))
     invariant trips_made(mine) == trips_made(old mine) + trips_for(orders[..at])
     invariant can_work(trips_made(old mine), week, orders[..at])
-    invariant trucked == orders[..at].sum(each => each.truck_tons())
+    invariant trucked == orders[..at].sum(each => playable.trucked_for(each))
 
     {
       obey(edit mine, week, order, ground)
