@@ -101,6 +101,7 @@ pub fn change_game(
       }
     }
 
+    // This is the step that the rule on a game's past needs, in state.stet.
     prove played.continues(found)
     save(edit state, viewer, id, played)
     response

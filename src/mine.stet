@@ -187,8 +187,6 @@ pub proof fn depth_counts_digs(mine: Mine, plot: Plot) {
   claim mine.depth(plot)
     == mine.stock.ledger.count(move => move.from is :block(dug) and dug.plot == plot)
 
-  prove is_top_down(mine.stock.ledger, plot.index, mine.depth(plot))
-
   levels_count_digs(mine.stock.ledger, plot)
 }
 

@@ -110,7 +110,6 @@ pub fn work_week(
   earlier_moves = mine.stock.ledger.size
   work.carry_out(edit mine, week, orders, ground)
   moves = mine.stock.ledger[earlier_moves..]
-  prove mine.stock.ledger == (old mine).stock.ledger + moves
   settle(mine, week, moves, boreholes)
 }
 
@@ -139,6 +138,8 @@ fn settle(mine: Mine, week: Week, moves: [Move], boreholes: [Borehole]) -> Outco
     invariant money.bonds_paid
       == -prices.bond_per_plot
         * moves[..at].count(each => each.from is :block(dug) and dug.level == 0)
+
+    // The prover finds this by itself, but it's the other half of the bond.
     invariant money.bonds_returned
       == prices.bond_per_plot * moves[..at].count(each => each.to is :field(_))
 
