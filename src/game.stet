@@ -128,7 +128,12 @@ pub fn Game.play(edit self, week: Week, real: Ground) -> Report {
   // The report lists the same blocks, places and grades.
   claim if succeeds { lists_digs(result.dug, (old @plans)[0].orders, real) }
 
-  // Its estimates are from the samples that the player had before that week.
+  // Each result that comes back is the real ground there.
+  claim every at, hole in @survey.boreholes {
+    hole.core == (old @survey).boreholes.get(at)?.core or hole.core == real.core(hole.plot)
+  }
+
+  // The report's estimates are from the samples that the player had before that week.
   claim if succeeds {
     every dug in result.dug {
       dug.estimated == estimate.ground_from((old @survey).samples())?.grade(dug.block)

@@ -29,6 +29,8 @@ fn report_view(week: Week, report: Report) -> ReportView {
   claim never uses plateau.real_ground
   claim result.outcome.money == report.outcome.money
     and result.outcome.land.shows(report.outcome.land)
+  claim result.dug.map(each => (each.plot, Int(each.level), each.estimated, each.actual))
+    == report.dug.map(each => (each.block.plot, Int(each.block.level), each.estimated, each.actual))
 
   dug = report.dug.map(each => {
     DugView {
