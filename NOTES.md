@@ -18,6 +18,7 @@ SPEC.md is a short brief. These are the readings that were chosen, for the owner
 5. I'm paid for a ship's cargo if it meets the required grade, and only then.
 6. Everyone gets the same plateau, and nobody else can see or change my game.
 7. A week is played once, and my game's past never changes: not its reports, its ledger, its boreholes or their results.
+8. A schedule that was accepted can always be played.
 
 ## Other rules that a player would notice
 - A plot is drilled at most once, and a borehole can't be canceled. One whose result would come after the rains is refused.

@@ -87,19 +87,38 @@ It's possible to fill every ship, restore every plot and make over $4 million.
 Whatever the rules refuse gets 409 and changes nothing, as in `{"error":"block_is_buried","message":"week 2, order 1: something is still on top of that block"}`.
 
 ## What's proved, and what's tested
-Proved, for every call that doesn't panic:
-- Each plot's blocks leave the ground from the top down, once each, and never from under backfill or replanted soil.
-- The tons, alumina and silica in all places add up to what the ledger says was dug. Each place holds the tons that the ledger sent there, less those that it took away.
-- A borehole has its result once it's due and never before, and each of a game's samples is one of those results. The function that estimates a block's grade stays within the range of the samples at that level.
-- A plot that counts as restored is backfilled, has had its own saved topsoil spread on it, and hasn't been dug or filled since.
-- A week's sales are its ship's cargo at that ship's price if the cargo meets the grade, and otherwise nothing.
-- Only the next week can be played, and playing it adds one report and leaves the others alone.
-- A saved game can only be read for its own player. This trusts the sign-in.
+These are proved for every call that doesn't panic. The proofs trust the store, the sign-in and the library that turns a reply into JSON.
 
-The compiler checks that only the module that plays a week can use the real plateau. Every write is checked at run time to change only the caller's games, and to leave their past reports and ledger entries alone.
+**Digging and tons**
+- Each plot's blocks leave the ground from the top down, once each, and never from under backfill or replanted soil.
+- Each place holds the tons, alumina and silica that the ledger sent there, less what it took away. All places together hold what the ledger says was dug.
+- Playing a week adds one ledger entry for each of its orders, and no others. A dug block is entered and reported at the plateau's real grade, and a haul takes its fair share of a heap.
+
+**The schedule**
+- A change is accepted just when it leaves past weeks alone, and every order in the rest of the season is allowed by the rules above, which src/playable.stet states without any grade.
+- No order in a saved schedule is refused when its week is played or forecast, whatever the ground. That's proved of a new game and of every write, and isn't checked when a game is loaded. That nothing else panics, such as a sum that overflows, is only tested.
+
+**Estimates, and the hidden ground**
+- A borehole has its result once it's due and never before, and the result is the real ground there. A game's samples are all of its results that are due, and nothing else.
+- A drilled plot's estimate is its own result. Any other's is the weighted mean of all the game's samples at that level, to the nearest hundredth, and is within their range.
+- The estimates that a player is sent come from the samples of the game that they asked for. So do those behind its map and its forecasts, and those in a report, which are from the start of that week. How the map is drawn and what a forecast adds up to are only tested.
+- A week gives the same game and the same report on any two plateaus that agree on the blocks that it digs and the results that it brings (src/privacy.stet). This says nothing of how long a request takes.
+
+**Land and money**
+- A plot that counts as restored is backfilled, has had its own saved topsoil spread on it, and hasn't been dug or filled since.
+- A report and a game's summary count just those plots as restored, and every other stripped plot as open. A week takes one bond for each plot that it strips, and returns one for each that it restores.
+- A week's sales are its ship's cargo at that ship's price if the cargo meets the grade, and otherwise nothing. The fine is for just the tons that the ship didn't get at its grade.
+
+**Games**
+- Only the next week can be played, and playing it adds one report.
+- No write changes a game's reports, ledger entries, boreholes or results, or adds an entry or a borehole to a week that's over. Deleting the whole game is allowed.
+- A saved game can only be read for its own player, and a write can only change the caller's games.
+
+The compiler checks that only the route that plays a week can use the real plateau. The rules on a game's past and on whose games a write changes are also checked at run time, on every write. The limit of 100 games is only checked there.
 
 The rest is only tested:
-- Which orders are accepted, their costs, and the count of restored plots, against a plain model over random seasons.
-- That a game is the same whatever is in the ground that its player hasn't seen, that its estimates and forecasts use its own samples, and how they're weighted.
+- That the numbers in the code are the ones on this page, including each ship's week, size, grade and price.
+- The costs of drilling, digging and hauling, the profit, the rig's days and the forecasts. These are compared with a plain model over random seasons, along with every place's grade, the ledger and each ship's pay. Some seasons revise any week under the later ones.
 - That the plateau doesn't change, and that a season can be won.
-- The routes and their replies, requests that race, and crashes and disk failures while a week is played.
+- The rest of each reply, such as the list of games, the boreholes, the ledger and a cargo's grade as it's shown, and that no reply tells another player anything.
+- Requests that race, and crashes and disk failures while a week is played.
