@@ -3,7 +3,9 @@ import json
 import tasks
 import server/access_test { Customer }
 import server/request_search
-import server/scenarios { Reply, TestClient, anonymous, as_user, day, kill, start, wait }
+import server/scenarios {
+  Reply, TestClient, anonymous, as_user, day, kill, start, stored_rows, wait,
+}
 import server/two_worlds
 
 fn with_server(scenario: fn()) { scenarios.run(main, scenario) }
@@ -187,6 +189,30 @@ test "a schedule that makes no sense gets 400" with scenarios {
     expect schedule(ann, game, [(1, List.filled(101, mine_c6).join(","))]).status() == 400
     expect schedule(ann, game, [(1, ""), (1, strip_c6)]).status() == 400
     expect schedule(ann, game, [(13, "")]).status() == 400
+  })
+}
+
+// A week that digs a plot and then has as many orders as it may, which makes for a long schedule.
+fn busy_week(plot: Str) -> Text {
+  strip = `{"do":"dig","plot":"C6","level":0,"to":"dump"}`.replace("C6", plot)
+  haul = `,{"do":"haul","from":"dump","to":"stockpile:1","tons":1}`
+  strip + haul.repeat(99)
+}
+
+// The size of every saved row, including the server library's.
+fn stored_size() -> Int { stored_rows().sum(row => row.key.size + row.value.size) }
+
+test "a schedule isn't stored again for each idempotency key" with scenarios {
+  with_server(() => {
+    ann = sign_up("ann")
+    game = start_game(ann)
+    full = schedule(ann, game, [(1, busy_week("A1")), (2, busy_week("B1"))])
+    before = stored_size()
+    for key in 0..10 {
+      expect schedule(ann.with_header("idempotency-key", "{key}"), game, []).body == full.body
+    }
+
+    expect stored_size() - before < full.body.size
   })
 }
 
