@@ -4,9 +4,10 @@ import tasks
 import server/access_test { Customer }
 import server/request_search
 import server/scenarios {
-  Reply, TestClient, anonymous, as_user, day, kill, start, stored_rows, wait,
+  Reply, TestClient, anonymous, as_user, day, kill, served_routes, start, stored_rows, wait,
 }
 import server/two_worlds
+import ./grid { Plot }
 
 fn with_server(scenario: fn()) { scenarios.run(main, scenario) }
 
@@ -192,15 +193,19 @@ test "a schedule that makes no sense gets 400" with scenarios {
   })
 }
 
-// A week that digs a plot and then has as many orders as it may, which makes for a long schedule.
-fn busy_week(plot: Str) -> Text {
-  strip = `{"do":"dig","plot":"C6","level":0,"to":"dump"}`.replace("C6", plot)
-  haul = `,{"do":"haul","from":"dump","to":"stockpile:1","tons":1}`
-  strip + haul.repeat(99)
+fn strip_to_dump(plot: Str) -> Text {
+  `{"do":"dig","plot":"C6","level":0,"to":"dump"}`.replace("C6", plot)
 }
 
-// The size of every saved row, including the server library's.
-fn stored_size() -> Int { stored_rows().sum(row => row.key.size + row.value.size) }
+const haul_a_ton = `{"do":"haul","from":"dump","to":"stockpile:1","tons":1}`
+
+// A week that strips a plot and then has as many orders as it may, which makes for a long schedule.
+fn busy_week(plot: Str) -> Text { strip_to_dump(plot) + ",{haul_a_ton}".repeat(99) }
+
+// The size of one table's saved rows, or of every table's, including the server library's.
+fn stored_size(table: Str = "") -> Int {
+  stored_rows(table).sum(row => row.key.size + row.value.size)
+}
 
 test "a schedule isn't stored again for each idempotency key" with scenarios {
   with_server(() => {
@@ -213,6 +218,57 @@ test "a schedule isn't stored again for each idempotency key" with scenarios {
     }
 
     expect stored_size() - before < full.body.size
+  })
+}
+
+type OrderCount = Int where 0 <= it <= 50
+
+// `plan` fills the next week with that many plots to strip, and that many hauls.
+type Write = start | drill(Plot) | plan(strips: OrderCount, hauls: OrderCount) | play | delete
+type Writes = List<Write> where it.size <= 12
+
+fn send_write(player: TestClient, game: Str, week: Int, write: Write) -> Reply {
+  match write {
+    :start => player.post("/games", "")
+    :drill(plot) => drill(player, game, "{plot}")
+    :plan(strips, hauls) => {
+      plots = grid.all_plots()[..strips]
+      orders = plots.map(plot => strip_to_dump("{plot}")) + List.filled_by(hauls, _ => haul_a_ton)
+      schedule(player, game, [(week, orders.join(","))])
+    }
+    :play => play(player, game, week)
+    :delete => player.delete(game)
+  }
+}
+
+// The limit of 100 games doesn't cover what's saved beside them, such as the replies for repeats.
+fn size_beside_games() -> Int { stored_size() - stored_size("games") }
+
+test "any write stores little beside its game, and isn't done again under its key" (writes: Writes)
+    with scenarios {
+  with_server(() => {
+    ann = sign_up("ann")
+    var game = start_game(ann)
+    for key, write in writes {
+      (keyed, week) =
+        (ann.with_header("idempotency-key", "{key}"), ann.get(game).int_at("next_week"))
+      before = size_beside_games()
+      first = send_write(keyed, game, week, write)
+      expect size_beside_games() - before <= 4_000  // as JSON, with its escapes
+
+      games = stored_rows("games")
+      again = send_write(keyed, game, week, write)
+      expect stored_rows("games") == games
+      if first.body.size <= 2_000 {
+        expect again.status() == first.status() and again.body == first.body
+      }
+
+      if write is :delete { game = start_game(ann) }
+    }
+
+    // A new route that writes needs a case in `Write`.
+    expect served_routes().count(((method, path)) => method != "GET" and path.starts_with("/games"))
+      == 5
   })
 }
 
