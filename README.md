@@ -86,6 +86,8 @@ It's possible to fill every ship, restore every plot and make over $4 million.
 
 Whatever the rules refuse gets 409 and changes nothing, as in `{"error":"block_is_buried","message":"week 2, order 1: something is still on top of that block"}`.
 
+To retry a write to a game safely, send it with an `idempotency-key` header. For a day, a repeat under that key isn't done again, and gets the first reply. If that reply was over 2,000 bytes, as most schedules are, the repeat gets 409 `already_done`. That means that the write was saved, so `GET` the schedule or the report.
+
 ## What's proved, and what's tested
 These are proved for every call that doesn't panic. The proofs trust the store, the sign-in and the library that turns a reply into JSON.
 
@@ -121,4 +123,5 @@ The rest is only tested:
 - The costs of drilling, digging and hauling, the profit, the rig's days and the forecasts. These are compared with a plain model over random seasons, along with every place's grade, the ledger and each ship's pay. Some seasons revise any week under the later ones.
 - That the plateau doesn't change, and that a season can be won.
 - The rest of each reply, such as the list of games, the boreholes, the ledger and a cargo's grade as it's shown, and that no reply tells another player anything.
+- That a write stores little beside its game, and that its repeat isn't done again.
 - Requests that race, and crashes and disk failures while a week is played.

@@ -52,6 +52,10 @@ fn main() {
 
   http_config = http.Config {
     max_body: 65_536,
+
+    // A reply is stored for a day under each idempotency key, and a tiny request can get a whole
+    // schedule. The repeat of a write with a longer reply than this gets 409 already_done.
+    max_kept_response: 2_000,
     logged_params: ["id"],  // The log shows each write's :id, so it mustn't be a secret.
   }
 

@@ -261,6 +261,8 @@ test "any write stores little beside its game, and isn't done again under its ke
       expect stored_rows("games") == games
       if first.body.size <= 2_000 {
         expect again.status() == first.status() and again.body == first.body
+      } else {
+        expect again.status() == 409 and again.text_at("error") == "already_done"
       }
 
       if write is :delete { game = start_game(ann) }
