@@ -94,7 +94,7 @@ These are proved for every call that doesn't panic. The proofs trust the store, 
 **Digging and tons**
 - Each plot's blocks leave the ground from the top down, once each, and never from under backfill or replanted soil.
 - Each place holds the tons, alumina and silica that the ledger sent there, less what it took away. All places together hold what the ledger says was dug.
-- Playing a week adds one ledger entry for each of its orders, and no others. A dug block is entered and reported at the plateau's real grade, and a haul takes its fair share of a heap.
+- Playing a week adds one ledger entry for each of its orders, and no others. A dug block is entered and reported with the place that it went to and the plateau's real grade, and a haul takes its fair share of a heap.
 
 **The schedule**
 - A change is accepted just when it leaves past weeks alone, and every order in the rest of the season is allowed by the rules above, which src/playable.stet states without any grade.
@@ -109,7 +109,7 @@ These are proved for every call that doesn't panic. The proofs trust the store, 
 **Land and money**
 - A plot that counts as restored is backfilled, has had its own saved topsoil spread on it, and hasn't been dug or filled since.
 - A report and a game's summary count just those plots as restored, and every other stripped plot as open. A week takes one bond for each plot that it strips, and returns one for each that it restores.
-- A week's sales are its ship's cargo at that ship's price if the cargo meets the grade, and otherwise nothing. The fine is for just the tons that the ship didn't get at its grade.
+- A week's sales are its ship's cargo at that ship's price if the cargo meets the grade, and otherwise nothing. The fine is for just the tons that the ship didn't get at its grade. The report shows that same cargo, and says truly whether it was on grade.
 
 **Games**
 - Only the next week can be played, and playing it adds one report.
@@ -122,6 +122,6 @@ The rest is only tested:
 - That the numbers in the code are the ones on this page, including each ship's week, size, grade and price.
 - The costs of drilling, digging and hauling, the profit, the rig's days and the forecasts. These are compared with a plain model over random seasons, along with every place's grade, the ledger and each ship's pay. Some seasons revise any week under the later ones.
 - That the plateau doesn't change, and that a season can be won.
-- The rest of each reply, such as the list of games, the boreholes, the ledger and a cargo's grade as it's shown, and that no reply tells another player anything.
+- The rest of each reply, such as the list of games, the boreholes, the ledger and what each place holds, and that no reply tells another player anything.
 - That a write stores little beside its game, and that its repeat isn't done again.
 - Requests that race, and crashes and disk failures while a week is played.

@@ -44,8 +44,18 @@ pub data OutcomeView {
 
 pub OutcomeView is Json { writes_null = true }
 
+// The cargo and the verdict that a player sees are the ones that the money came from.
+pub spec fn OutcomeView.shows(self, worked: Outcome) -> Bool {
+  @money == worked.money
+    and @land.shows(worked.land)
+    and @sailing?.ship == worked.sailing.map(sailing => Int(sailing.ship))
+    and @sailing?.tons == worked.sailing?.cargo.tons
+    and @sailing?.grade == worked.sailing?.cargo.grade()
+    and @sailing?.is_on_grade == worked.sailing?.is_on_grade
+}
+
 pub fn outcome_view(worked: Outcome) -> OutcomeView {
-  claim result.money == worked.money and result.land.shows(worked.land)
+  claim result.shows(worked)
 
   OutcomeView {
     earned: worked.money.total(),

@@ -27,10 +27,11 @@ data ReportView is Json { week: Int, dug: List<DugView>, outcome: OutcomeView }
 
 fn report_view(week: Week, report: Report) -> ReportView {
   claim never uses plateau.real_ground
-  claim result.outcome.money == report.outcome.money
-    and result.outcome.land.shows(report.outcome.land)
+  claim result.outcome.shows(report.outcome)
   claim result.dug.map(each => (each.plot, Int(each.level), each.estimated, each.actual))
     == report.dug.map(each => (each.block.plot, Int(each.block.level), each.estimated, each.actual))
+  claim result.dug.map(each => (each.to, each.tons))
+    == report.dug.map(each => (each.to, each.block.tons()))
 
   dug = report.dug.map(each => {
     DugView {
