@@ -72,7 +72,7 @@ It's possible to fill every ship, restore every plot and make over $4 million.
 |-|-|
 | `POST /join`, `POST /login` | Take a `name` and a `password`, and return a bearer `token` |
 | `POST /logout`, `DELETE /me` | End the session, or delete the account and its games |
-| `GET /briefing` | The numbers above. It needs no token, and nor does `GET /healthz` |
+| `GET /briefing` | The plateau's size, the trucks' load, the prices and the ships. It needs no token, and nor does `GET /healthz` |
 | `POST /games`, `GET /games` | Start a game, or list yours. You may have 100 |
 | `GET`, `DELETE /games/:id` | Its next week, its profit and its land, or delete it |
 | `POST`, `GET /games/:id/boreholes` | Order one at a `plot`, or list them with their results |
@@ -89,12 +89,12 @@ Whatever the rules refuse gets 409 and changes nothing, as in `{"error":"block_i
 To retry a write to a game safely, send it with an `idempotency-key` header. For a day, a repeat under that key isn't done again, and gets the first reply. If that reply was over 2,000 bytes, as most schedules are, the repeat gets 409 `already_done`. That means that the write was saved, so `GET` the schedule or the report.
 
 ## What's proved, and what's tested
-These are proved for every call that doesn't panic. The proofs trust the store, the sign-in and the library that turns a reply into JSON.
+These are proved for every call that doesn't panic. The proofs trust the store, the sign-in and the library that turns a reply into JSON. That a route passes a request on to the game as it was sent, and saves the game that comes back, is only tested.
 
 **Digging and tons**
 - Each plot's blocks leave the ground from the top down, once each, and never from under backfill or replanted soil.
 - Each place holds the tons, alumina and silica that the ledger sent there, less what it took away. All places together hold what the ledger says was dug.
-- Playing a week adds one ledger entry for each of its orders, and no others. A dug block is entered and reported with the place that it went to and the plateau's real grade, and a haul takes its fair share of a heap.
+- Playing a week adds one ledger entry for each of its orders, and no others. A dug block is entered and reported with the place that it went to and the plateau's real grade, and a haul takes its fair share of a heap's alumina and silica, to within 100 grams of each.
 
 **The schedule**
 - A change is accepted just when it leaves past weeks alone, and every order in the rest of the season is allowed by the rules above, which src/playable.stet states without any grade.
@@ -102,7 +102,7 @@ These are proved for every call that doesn't panic. The proofs trust the store, 
 
 **Estimates, and the hidden ground**
 - A borehole has its result once it's due and never before, and the result is the real ground there. A game's samples are all of its results that are due, and nothing else.
-- A drilled plot's estimate is its own result. Any other's is the weighted mean of all the game's samples at that level, to the nearest hundredth, and is within their range.
+- A drilled plot's estimate is its own result. Any other's is the weighted mean of all the game's samples at that level, to the nearest hundredth, and is within their range. The distances behind the weights are only tested.
 - The estimates that a player is sent come from the samples of the game that they asked for. So do those behind its map and its forecasts, and those in a report, which are from the start of that week. How the map is drawn and what a forecast adds up to are only tested.
 - A week gives the same game and the same report on any two plateaus that agree on the blocks that it digs and the results that it brings (src/privacy.stet). This says nothing of how long a request takes.
 
