@@ -8,7 +8,11 @@ SPEC.md is a short brief. These are the readings that were chosen, for the owner
 - **Is "its saved topsoil" the plot's own?** Yes. Another plot's won't do, so a plot whose topsoil was thrown away can never be restored.
 - **Does "everything above it" include the neighbors, as a pit's slope would?** No, only the same plot. These pits are shallow.
 - **Is a dug block a sample?** No. Its real grade is reported, but estimates use boreholes alone.
-- **May a trainee play again?** Yes. A new game starts with no samples, though the trainee may remember the plateau.
+- **May a trainee play again?** Yes, and a new game starts with no samples. But a trainee can drill all 80 plots in a game that they throw away, and then play another knowing the whole plateau for nothing. If scores are to be compared, allow one game each, and let only known trainees join.
+- **Who may join?** Anyone who can reach the server, with any number of accounts. Each can take about 10 MB with its games, and about 240 MB more for a day with 100,000 idempotency keys. Outside a trusted network, joining would need an invitation.
+- **Is land "returned to farming" if it was never mined?** Yes. Stripping a plot's topsoil and putting it straight back costs $6,000 and counts as restored, so a game can show 20 hectares restored with no ore dug. The alternative is to count only plots that had a pit.
+- **May rounding decide a cargo's grade?** Yes. A haul's alumina and silica are each rounded down to 100 grams, and the rest stays in the heap. So from a stockpile at 3.5025% silica, one load of 300 tons is off grade for ship 1, while 100 loads of 3 tons are on grade and earn $8,100 more. Rounding the other way would only favor the heap instead. A least size for a haul, or finer units, would shrink it.
+- **Must a game in progress outlast a change to the rules?** It needn't. If a later build makes an order's rule stricter, a saved schedule that breaks it gets 500 when it's forecast or that week is played, until its player replaces that week. The alternative is for each game to keep the numbers that it began with.
 
 ## Rules that must always hold
 1. No block is dug before everything above it is removed, and none is dug twice.
