@@ -1,28 +1,24 @@
 # Notes
 
 ## Open questions
-SPEC.md is a short brief. These are the readings that were chosen, for the owner to confirm.
+These are the readings of the ticket on classes that were chosen, for the owner to confirm.
 
-- **Are days real days?** No. Each game has its own calendar, and the player moves it on a week at a time.
-- **How full is "backfilled"?** Shipped ore never comes back, so a pit can't be filled to its old level. It's backfilled once it holds 30% of the tons of rock that were dug from it.
-- **Is "its saved topsoil" the plot's own?** Yes. Another plot's won't do, so a plot whose topsoil was thrown away can never be restored.
-- **Does "everything above it" include the neighbors, as a pit's slope would?** No, only the same plot. These pits are shallow.
-- **Is a dug block a sample?** No. Its real grade is reported, but estimates use boreholes alone.
-- **May a trainee play again?** Yes, and a new game starts with no samples. But a trainee can drill all 80 plots in a game that they throw away, and then play another knowing the whole plateau for nothing. If scores are to be compared, allow one game each, and let only known trainees join.
-- **Who may join?** Anyone who can reach the server, with any number of accounts. Each can take about 10 MB with its games, and about 240 MB more for a day with 100,000 idempotency keys. Outside a trusted network, joining would need an invitation.
-- **Is land "returned to farming" if it was never mined?** Yes. Stripping a plot's topsoil and putting it straight back costs $6,000 and counts as restored, so a game can show 20 hectares restored with no ore dug. The alternative is to count only plots that had a pit.
-- **May rounding decide a cargo's grade?** Yes. A haul's alumina and silica are each rounded down to 100 grams, and the rest stays in the heap. So from a stockpile at 3.5025% silica, one load of 300 tons is off grade for ship 1, while 100 loads of 3 tons are on grade and earn $8,100 more. Rounding the other way would only favor the heap instead. A least size for a haul, or finer units, would shrink it.
-- **Must a game in progress outlast a change to the rules?** It needn't. If a later build makes an order's rule stricter, a saved schedule that breaks it gets 500 when it's forecast or that week is played, until its player replaces that week. The alternative is for each game to keep the numbers that it began with.
+- **Can one person hold two seats?** Yes, with two accounts and two codes, since an account isn't tied to a person. A trainer, or a trainee who's been given a spare code, could drill in one game and play the other. The trainer sees that the seat is taken, and all of its boreholes. The alternative is for a seat to name its account.
+- **Are a closed class's standings frozen?** No. A trainee who then deletes their account becomes `withdrawn`, and those below move up.
+- **Does "ore enough" allow for the trucks?** No. A class's plateau has 360,000 tons that blend to every ship's grade. It isn't checked that they can be uncovered in time, or at what profit, so compare profits only within a class.
 
 ## Rules that must always hold
 1. No block is dug before everything above it is removed, and none is dug twice.
 2. Every ton goes to a recorded place. Nothing is made or lost, whether tons, alumina or silica.
-3. My estimates draw only on my own samples, and I learn nothing of the ground until a borehole's result is due or I've dug it.
+3. My estimates draw only on my own samples. Until my class closes, I learn its ground only from my own boreholes that are due and my own digging: not from classmates, other games, ids or codes. A practice game shows nothing more than that either.
 4. Land counts as restored only when it's backfilled and its own saved topsoil is on top.
 5. I'm paid for a ship's cargo if it meets the required grade, and only then.
-6. Everyone gets the same plateau, and nobody else can see or change my game.
+6. Everyone in a class plays the same plateau, and every practice game is on the practice plateau. A game's plateau never changes, even when its class is deleted.
 7. A week is played once, and my game's past never changes: not its reports, its ledger, its boreholes or their results.
-8. A schedule that was accepted can always be played.
+8. A schedule that was accepted can always be played, unless the game's class is closed.
+9. Only I can change my game, and only I and its class's trainer can look inside it.
+10. A code starts one game at most, ever, even if requests race or the server crashes.
+11. Closing a class is final, and its games stay as they are for as long as it exists.
 
 ## Other rules that a player would notice
 - A plot is drilled at most once, and a borehole can't be canceled. One whose result would come after the rains is refused.
@@ -35,3 +31,14 @@ SPEC.md is a short brief. These are the readings that were chosen, for the owner
 - A blend's alumina is shown rounded down and its silica rounded up, so a cargo that looks on grade is.
 - A change to the schedule is refused if it would break a later week. A week with no orders is played idle.
 - There's no budget, so the profit can be negative. Whatever is left in stockpiles at the rains earns nothing.
+- Days aren't real days. Each game has its own calendar, which its player moves on a week at a time.
+- "Everything above" a block means its own plot, and not the neighbors.
+- A dug block isn't a sample. Its real grade is reported, but estimates use boreholes alone.
+- Only a plot's own topsoil restores it, so one whose topsoil was thrown away can never be restored. A plot that's stripped and replanted counts as restored, even if it was never mined.
+- A haul's alumina and silica are each rounded down to 100 grams, and the rest stays in the heap. That may decide a cargo's grade.
+- Anyone who can reach the server may join, with any number of accounts, and may play again. A new game starts with no samples.
+- A game needn't outlast a change to the rules. If a later build makes an order's rule stricter, a saved schedule that breaks it gets 500 when it's forecast or played, until its player replaces that week.
+- A class's names are kept and compared as they were sent, so "Ann" and "ann" are different. Their length is in Unicode characters.
+- The limit of 20 classes counts closed ones, but not deleted ones.
+- A seat's own refusals come before the limit of 100 games. In a closed class's game, `class_closed` comes before any refusal by the rules of play.
+- A class's lenses have the sizes and ores of the practice plateau's. They don't overlap, and each one's center is at least a plot away from all three of the practice plateau's.
