@@ -7,6 +7,7 @@ import ./ground { Grade, Ground }
 import ./mine { Mine }
 import ./outcome { Outcome }
 import ./place { Place }
+import ./plateau { Plateau }
 import ./playable { can_play, trips_made }
 import ./refusal { Refusal }
 import ./survey { Borehole, Survey }
@@ -23,8 +24,9 @@ pub type Game {
   pub readonly started: Moment,
   pub readonly survey: Survey,
   pub readonly mine: Mine,
-  pub readonly plans: List<Plan>,      // one for each week that's left, in order
-  pub readonly reports: List<Report>,  // one for each week that's been played
+  pub readonly plans: List<Plan>,         // one for each week that's left, in order
+  pub readonly reports: List<Report>,     // one for each week that's been played
+  pub readonly plateau: Plateau? = none,  // none in a practice game
 }
   claim @survey.days_passed == @reports.size * days_per_week
   claim @reports.size + @plans.size == season_weeks
@@ -41,13 +43,14 @@ pub Game is store.Row
 // loaded.
 pub spec fn Game.is_playable(self) -> Bool { can_play(trips_made(@mine), @plans) }
 
-pub fn Game.new(now: Moment) -> Game {
+pub fn Game.new(now: Moment, take plateau: Plateau? = none) -> Game {
+  claim result.plateau == plateau
   claim result.is_playable() by {
     playable.idle_weeks_can_be_played(trips_made(result.mine), result.plans)
   }
 
   plans = List.filled_by(season_weeks, at => Plan { week: at + 1, orders: [] })
-  Game { started: now, survey: Survey(), mine: Mine(), plans, reports: [] }
+  Game { started: now, survey: Survey(), mine: Mine(), plans, reports: [], plateau }
 }
 
 pub fn Game.weeks_played(self) -> Int { @reports.size }
@@ -173,11 +176,12 @@ fn blocks_dug(orders: [Order], estimated: Ground?, real: Ground) -> List<Dug> {
   })
 }
 
-// Whether this game has all that `earlier` had drilled, reported and recorded, unchanged, and has
-// added nothing to the weeks that were over.
+// Whether this game is on the same plateau, has all that `earlier` had drilled, reported and
+// recorded, unchanged, and has added nothing to the weeks that were over.
 pub fn Game.continues(self, earlier: Game) -> Bool {
   (ledger, earlier_ledger) = (@mine.stock.ledger, earlier.mine.stock.ledger)
-  @survey.continues(earlier.survey)
+  @plateau == earlier.plateau
+    and @survey.continues(earlier.survey)
     and @reports.first_items(earlier.reports.size) == earlier.reports[..]
     and ledger.first_items(earlier_ledger.size) == earlier_ledger[..]
     and ledger[earlier_ledger.size..].all(move => move.week > earlier.weeks_played())

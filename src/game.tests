@@ -234,7 +234,7 @@ test "a season of random orders agrees with the model" {
   var restored = 0, shipped = 0, sailings = Set<(Text, Bool)>()
   for seed in 0..80 {
     var rng = random.new(seed)
-    real = if seed < 40 { real_ground() } else { marginal_ground(edit rng) }
+    real = if seed < 40 { real_ground(none) } else { marginal_ground(edit rng) }
     var game = Game(Moment.epoch()), model = Model(real)
     for week in 1..=12 {
       plan_week(edit game, edit model, edit rng, week)
@@ -386,7 +386,7 @@ test "a game doesn't continue another if its ledger for a past week has changed"
 // Two plateaus agree only where the player has dug or has had a result.
 test "a game is the same whatever is in the ground that its player hasn't seen" {
   for seed in 0..10 {
-    var game = Game(Moment.epoch()), model = Model(real_ground()), rng = random.new(seed)
+    var game = Game(Moment.epoch()), model = Model(real_ground(none)), rng = random.new(seed)
     for week in 1..=12 {
       for _ in 0..rng.below(9) {
         _ = game.order_borehole(Plot { index: rng.below(80) }) catch _ {}
@@ -394,11 +394,11 @@ test "a game is the same whatever is in the ground that its player hasn't seen" 
 
       plan_week(edit game, edit model, edit rng, week)
       var twin = copy game
-      _ = game.play(week, real_ground())
+      _ = game.play(week, real_ground(none))
       _ = model.sail(week)
 
       elsewhere = Ground(plot => {
-        var core = real_ground().core(plot)
+        var core = real_ground(none).core(plot)
         if not game.survey.boreholes.any(
           hole => hole.plot == plot and hole.drilled_on + 3 <= week * 7
         ) {

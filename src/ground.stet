@@ -1,5 +1,6 @@
 // What the blocks are made of. A Ground may be the real one, or only someone's estimate of it.
 import json { Json }
+import server/store
 import ./grid { Block, Plot, plot_count, rock_levels }
 
 pub type Hundredths = Decimal(2)
@@ -22,6 +23,7 @@ pub fn new_core(grade_at: fn(CoreIndex) -> Grade) -> Core {
 }
 
 pub type Ground { cores: List<Core> } where cores.size == plot_count
+pub Ground is store.Row
 
 pub fn Ground.new(core_at: fn(Plot) -> Core) -> Ground {
   Ground { cores: List.filled_by(plot_count, index => core_at(Plot { index })) }

@@ -5,6 +5,7 @@
 // off grade in one way, so they have to be blended. Saved games hold samples of the practice
 // plateau, so it mustn't change while any are being played.
 import random
+import server/store
 import ./grid { Plot, columns, rock_tons, rows }
 import ./ground { Core, Grade, Ground, Hundredths, Percent }
 import ./material { Material }
@@ -52,10 +53,17 @@ const practice = Ground(plot => {
   invent_core(practice_lenses, plot, () => rng.float())
 })
 
-pub fn real_ground() -> Ground { practice }
-
 // A class's ground. The field is private, so other modules can keep one but can't look inside it.
+// It's saved whole, so that no change to how plateaus are invented can alter it.
 pub type Plateau { ground: Ground }
+pub Plateau is store.Row
+
+// None stands for the practice plateau.
+pub fn real_ground(own: Plateau?) -> Ground {
+  claim result == if own is some(invented) { invented.ground } else { practice }
+
+  own?.ground else practice
+}
 
 const draw_steps = 1 << 53
 

@@ -1,7 +1,7 @@
 import ./grid
 
 fn count_blocks(is_counted: fn(Grade) -> Bool) -> Int {
-  grid.all_plots().sum(plot => real_ground().core(plot).count(is_counted))
+  grid.all_plots().sum(plot => real_ground(none).core(plot).count(is_counted))
 }
 
 test "ore is scarce, and most of it needs blending" {
@@ -12,7 +12,7 @@ test "ore is scarce, and most of it needs blending" {
 test "the plateau is the one that saved games were played on" {
   var fingerprint = 0
   for plot in grid.all_plots() {
-    for grade in real_ground().core(plot) {
+    for grade in real_ground(none).core(plot) {
       fingerprint =
         (fingerprint * 31 + grade.alumina.units * 10_007 + grade.silica.units) % 1_000_000_007
     }

@@ -2,6 +2,7 @@
 // would notice if a rule were weakened or removed.
 import ./grid { Plot }
 import ./ground { Grade, Ground }
+import ./plateau
 
 // Returns whether the rules let `user_id` make this edit, starting from a State in which Ann has
 // one game.
@@ -70,6 +71,12 @@ test "a week that's been played never changes" {
 
   expect may_become(played, advanced)
   expect not may_become(played, replayed) and not may_become(played, Game(Moment.epoch()))
+}
+
+test "a game never moves to another plateau" {
+  (practice, invented) = (Game(Moment.epoch()), Game(Moment.epoch(), plateau.invent()))
+  expect not may_become(practice, invented) and not may_become(invented, practice)
+  expect not may_become(invented, Game(Moment.epoch(), plateau.invent()))
 }
 
 test "a player has at most 100 games" {

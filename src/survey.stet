@@ -1,4 +1,4 @@
-// One game's boreholes. A result isn't copied from the ground until it's due, so a saved game holds
+// One game's boreholes. A result isn't copied from the ground until it's due, so a survey holds
 // nothing that its player may not see.
 import server/store
 import ./calendar { Day, days_per_week, season_days }

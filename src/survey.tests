@@ -5,14 +5,14 @@ test "the rig drills a hole a day, and each result takes three days more" {
   for index in 0..6 { expect survey.order(Plot { index }).drilled_on == index + 1 }
   expect survey.boreholes.all(hole => hole.core is none)
 
-  survey.pass_week(real_ground())
+  survey.pass_week(real_ground(none))
   expect survey.boreholes.map(hole => hole.core is not none)
     == [true, true, true, true, false, false]
-  expect survey.boreholes[3].core == real_ground().core(Plot { index: 3 })
+  expect survey.boreholes[3].core == real_ground(none).core(Plot { index: 3 })
 
   // The rig stood idle on day 7, and that day can't be booked now.
   expect survey.order(Plot { index: 6 }).drilled_on == 8
-  survey.pass_week(real_ground())
+  survey.pass_week(real_ground(none))
   expect survey.boreholes.all(hole => hole.core is not none)
 }
 
@@ -24,20 +24,20 @@ test "a plot is drilled once" {
 
 test "a hole is refused if its result would come after the rains" {
   var survey = Survey()
-  for _ in 0..11 { survey.pass_week(real_ground()) }
+  for _ in 0..11 { survey.pass_week(real_ground(none)) }
   for index in 0..4 { _ = survey.order(Plot { index }) }
   expect survey.order(Plot { index: 4 }) fails Refusal.too_late_to_drill
 
-  survey.pass_week(real_ground())
+  survey.pass_week(real_ground(none))
   expect survey.boreholes.all(hole => hole.core is not none)
 }
 
 test "a result that's come back is kept, even if the plateau were to change" {
   var survey = Survey()
   _ = survey.order(Plot { index: 0 })
-  survey.pass_week(real_ground())
+  survey.pass_week(real_ground(none))
   survey.pass_week(ground.unknown)
-  expect survey.boreholes[0].core == real_ground().core(Plot { index: 0 })
+  expect survey.boreholes[0].core == real_ground(none).core(Plot { index: 0 })
 }
 
 test "a survey doesn't continue another if a hole's day has moved, or a new one is in the past" {

@@ -13,8 +13,8 @@ import ./plateau
 import ./views { OutcomeView }
 
 pub fn add_routes(edit router: http.Router<Text>) {
-  // Everyone plays on the same plateau. No other module may play a week.
-  claim before Game.play(_, _, real) { real == plateau.real_ground() }
+  // Each game is played on its own plateau. No other module may play a week.
+  claim before Game.play(played, _, real) { real == plateau.real_ground(played.plateau) }
 
   router.write("POST /games/:id/weeks/:week/play", play)
   router.read("GET /games/:id/weeks/:week", show_report)
@@ -53,7 +53,8 @@ fn play(caller: SignedIn<Text>, request: Request, id: Str, week: Week) -> Respon
       identical(result, http.json_of(200, report_view(week, game.reports[week - 1])))
     }
 
-    http.json_of(200, report_view(week, game.play(week, plateau.real_ground())))
+    real = plateau.real_ground(game.plateau)
+    http.json_of(200, report_view(week, game.play(week, real)))
   })
 }
 

@@ -1,0 +1,2 @@
+
+2947281036 6697 10 2 4196

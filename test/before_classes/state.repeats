@@ -1,0 +1,1 @@
+¨€úû¯,†§ÈtÆfÔ˜ÎðG¢­ãA®þ"uÐ¨6;–YF
