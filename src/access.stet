@@ -5,6 +5,7 @@ import error
 import server/http { Request, Response, SignedIn }
 import server/private_rows { Private, Reader }
 import server/saved_state { Tx }
+import ./class { Class }
 import ./game { Game }
 import ./refusal { Refusal }
 import ./state { database, State }
@@ -106,4 +107,23 @@ pub fn change_game(
     save(edit state, viewer, id, played)
     response
   })
+}
+
+// A class gets 404 for anyone who neither trains it nor sits in it.
+pub fn class(state: State, viewer: Viewer, id: Str) -> Class {
+  claim if state.classes.row(id) is some(saved) and saved.has_member(viewer.reader.owner) {
+    succeeds and identical(result, saved)
+  } else {
+    fails
+  }
+
+  found = error.found(state.classes.get(id))
+  if not found.has_member(viewer.player()) { fail error.not_found() }
+  found
+}
+
+pub fn trained_class(state: State, viewer: Viewer, id: Str) -> Class {
+  found = class(state, viewer, id)
+  if found.trainer != viewer.player() { fail error.forbidden("only the trainer may do that") }
+  found
 }

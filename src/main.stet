@@ -13,6 +13,7 @@ import server/saved_state
 import ./access
 import ./accounts
 import ./briefing
+import ./classes
 import ./drilling
 import ./games
 import ./planning
@@ -37,6 +38,7 @@ fn add_routes(edit router: http.Router<Text>) {
   planning.add_routes(edit router)
   weeks.add_routes(edit router)
   records.add_routes(edit router)
+  classes.add_routes(edit router)
   router.health("/healthz", () => true)
 }
 

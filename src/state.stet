@@ -3,12 +3,28 @@ import server/private_rows { Private }
 import server/saved_state { Tx }
 import server/store
 import ./access
+import ./class { Class }
 import ./game { Game }
 
 const max_games = 100
+const max_classes = 20
 
-// A game's key is its player and its id.
-pub type State { pub games: store.Table<(Text, Text), Private<Game>> = store.Table() }
+// A class's members are its trainer, and the players who've taken its seats.
+pub data ClassIndexes { trainer: store.Index<Text>, member: store.Index<Text> }
+
+pub ClassIndexes is store.Indexes<Text, Class> {
+  fn add_keys(edit self, _id: Text, class: Class) {
+    @trainer.add(class.trainer)
+    @member.add(class.trainer)
+  }
+}
+
+// A game's key is its player and its id. A class's key is its id.
+pub type State {
+  pub games: store.Table<(Text, Text), Private<Game>> = store.Table(),
+  pub classes: store.Table<Text, Class, store.InMemory, ClassIndexes> = store.Table(),
+}
+
 pub State is store.Tables
 
 spec fn State.is_valid(self) -> Bool {
@@ -21,10 +37,12 @@ pub proof fn new_state_is_valid() { claim State {}.is_valid() }
 
 pub const database = saved_state.Database<State>.new()
 
-// Deletes a removed member's games. The library calls it as that member.
+// Deletes a removed member's games, and the classes that they train. The library calls it as that
+// member.
 pub fn State.remove_member(edit self, edit tx: Tx, _member_id: Str) {
-  State { games: _ } = self  // A new table won't compile until it's listed here.
+  State { games: _, classes: _ } = self  // A new table won't compile until it's listed here.
   _ = @games.remove_range(:under(tx.user_id))
+  for id in @classes.all_with_key(it => it.trainer, tx.user_id).keys() { @classes.remove(id) }
 }
 
 pub State is saved_state.Stored {
@@ -32,7 +50,7 @@ pub State is saved_state.Stored {
 
   // This runs after every change, whichever route made it. If a rule is broken, nothing is saved.
   fn rules(before: State, after: State, edit tx: Tx) {
-    State { games } = after  // A new table won't compile until it's listed here.
+    State { games, classes } = after  // A new table won't compile until it's listed here.
 
     only_own_games = games.all_changes(before.games, ((player, _), _, _) => player == tx.user_id)
     kept_only_own_games = tx.keeps_rule("a player can change only their own games", only_own_games)
@@ -57,6 +75,20 @@ pub State is saved_state.Stored {
       "a player has at most 100 games",
       games.count_under(tx.user_id) <= max_games,
       message: "You have too many games. Delete one first.",
+    )
+
+    by_trainer = classes.all_changes(before.classes, (_, earlier, later) => match (earlier, later) {
+      (some(class), none) | (none, some(class)) => class.trainer == tx.user_id
+      else => true
+    })
+
+    kept_by_trainer = tx.keeps_rule("only its trainer starts or deletes a class", by_trainer)
+    proved require kept_by_trainer
+
+    tx.guard_rule(
+      "a trainer has at most 20 classes",
+      classes.count_by(it => it.trainer, tx.user_id) <= max_classes,
+      message: "You have too many classes. Delete one first.",
     )
 
     // Every saved schedule can be played.

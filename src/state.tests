@@ -1,5 +1,6 @@
 // These tests break each rule in `State.rules` on purpose. The routes never do, so nothing else
 // would notice if a rule were weakened or removed.
+import ./class { Seat }
 import ./grid { Plot }
 import ./ground { Grade, Ground }
 import ./plateau
@@ -89,4 +90,25 @@ test "a removed member's games are deleted, and nobody else's are" {
   for player in ["ann", "bo"] { add_game(edit state, player, 0) }
   state.remove_member(edit tx, "ann")
   expect state.games.size() == 1 and state.games.has(("bo", "0"))
+}
+
+fn new_class(trainer: Str) -> Class {
+  seats: List<Seat> = [Seat { name: "Ann", code: "a" }, Seat { name: "Bo", code: "b" }]
+  Class(trainer, Moment.epoch(), "January", plateau.invent(), seats)
+}
+
+// Like `is_allowed`, starting from a State in which Tia has the class "c".
+fn is_allowed_in_class(user_id: Str, make_edit: fn(edit State)) -> Bool {
+  var before = State {}
+  before.classes.put("c", new_class("tia"))
+  var after = copy before, tx = saved_state.fake_tx(user_id, Moment.epoch())
+  make_edit(edit after)
+  saved_state.run_rules(before, after, edit tx)
+  tx.broken_rule is none
+}
+
+test "only its trainer starts or deletes a class" {
+  user = each("tia", "ann")
+  expect is_allowed(user, state => state.classes.put("c", new_class("tia"))) == (user == "tia")
+  expect is_allowed_in_class(user, state => state.classes.remove("c")) == (user == "tia")
 }

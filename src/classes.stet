@@ -1,0 +1,78 @@
+// The routes that start, show and delete classes.
+import codec
+import json { Json }
+import server/http { Created, Request, Response, SignedIn }
+import server/verbs { Verbs }
+import ./access
+import ./class { Class, Name, Seat }
+import ./plateau
+import ./state { database }
+
+pub fn add_routes(edit router: http.Router<Text>) {
+  router.write("POST /classes", start)
+  router.read("GET /classes", list)
+  router.read("GET /classes/:id", show)
+  router.write("DELETE /classes/:id", delete)
+}
+
+data SeatView { name: Text, code: Text }
+data ClassView is Json { id: Text, name: Text, is_closed: Bool, seats: List<SeatView> }
+
+fn class_view(id: Str, class: Class) -> ClassView {
+  seats = class.seats.map(seat => SeatView { name: seat.name, code: seat.code })
+  ClassView { id, name: class.name, is_closed: class.is_closed, seats }
+}
+
+type Trainees = List<Name>
+  where 1 <= it.size <= 40 and Set.of(it).size == it.size, "must be 1 to 40 different names"
+
+data NewClass is Json { name: Name, trainees: Trainees }
+
+// This says nothing of the plateau, or of anyone else's writes, as an id from the store might.
+fn random_token() -> Text { codec.hex(Random.bytes(16)) }
+
+fn start(caller: SignedIn<Text>, request: Request, new: NewClass) -> Response {
+  // This may take several tries, so it's done before the write, which others wait for.
+  invented = plateau.invent()
+  seats = new.trainees.map(name => Seat { name, code: random_token() })
+  id = random_token()
+  database.write(request, caller, (state, tx) => {
+    class = Class(tx.user_id, tx.now, new.name, invented, seats)
+    state.classes.insert(id, class)
+    Created(class_view(id, class)).respond()
+  })
+}
+
+data Heading { id: Text, name: Text, is_closed: Bool }
+data Headings is Json { classes: List<Heading> }
+
+fn list(caller: SignedIn<Text>, request: Request) -> Headings {
+  database.read(request, state => {
+    viewer = access.viewer_for(caller)
+    ids = state.classes.all_with_key(it => it.member, viewer.player()).keys()
+    found =
+      ids.map(id => (id, access.class(state, viewer, id))).sorted_by(((_, class)) => class.started)
+    Headings {
+      classes: found.map(((id, class)) => Heading {
+        id,
+        name: class.name,
+        is_closed: class.is_closed,
+      }),
+    }
+  })
+}
+
+fn show(caller: SignedIn<Text>, request: Request, id: Str) -> ClassView {
+  database.read(
+    request,
+    state => class_view(id, access.class(state, access.viewer_for(caller), id)),
+  )
+}
+
+fn delete(caller: SignedIn<Text>, request: Request, id: Str) -> Response {
+  database.write(request, caller, (state, tx) => {
+    _ = access.trained_class(state, access.writer_for(tx), id)  // This fails for anyone else.
+    state.classes.remove(id)
+    http.empty(204)
+  })
+}
