@@ -5,8 +5,9 @@ import error
 import server/http { Request, Response, SignedIn }
 import server/private_rows { Private, Reader }
 import server/saved_state { Tx }
-import ./class { Class }
+import ./class { Class, Taker }
 import ./game { Game }
+import ./plateau { Plateau }
 import ./refusal { Refusal }
 import ./state { database, State }
 import ./work { BadOrder }
@@ -66,6 +67,13 @@ pub fn keeps_history(viewer: Viewer, before: Private<Game>, after: Private<Game>
     and later.continues(earlier)
 }
 
+// Whether the viewer has such a game, on that plateau. None stands for the practice plateau.
+pub fn is_on_plateau(state: State, viewer: Viewer, id: Str, expected: Plateau?) -> Bool {
+  state.games.get(viewer.key(id)) is some(stored)
+    and stored.read(viewer.reader) is some(saved)
+    and saved.plateau == expected
+}
+
 pub spec fn is_playable(stored: Private<Game>) -> Bool {
   if stored.read(private_rows.read_as(stored.owner)) is some(saved) { saved.is_playable() }
 }
@@ -94,7 +102,7 @@ pub fn change_game(
     spec found = played
     response = change(edit played) catch failure {
       fail match failure {
-        Refusal(refusal) => error.conflict("{refusal.reason}", code: "{refusal}")
+        Refusal(refusal) => refusal.conflict()
         BadOrder(bad) => error.conflict(
           "week {bad.week}, order {bad.number}: {bad.refusal.reason}",
           code: "{bad.refusal}",
@@ -126,4 +134,19 @@ pub fn trained_class(state: State, viewer: Viewer, id: Str) -> Class {
   found = class(state, viewer, id)
   if found.trainer != viewer.player() { fail error.forbidden("only the trainer may do that") }
   found
+}
+
+// Uses up a code, and adds the game that it starts. Whoever has a code may use it.
+pub fn take_seat(edit state: State, viewer: Viewer, code: Str, id: Str, now: Moment) -> Game {
+  (class_id, found) = error.found(state.classes.find(it => it.code, code))
+  at = found.seats.find_where(seat => seat.code == code) else panic("the index has that code")
+  var joined = found
+  joined.take_seat(at, Taker { player: viewer.player(), game: id }) catch refusal {
+    fail refusal.conflict()
+  }
+
+  started = Game(now, joined.plateau)
+  add(edit state, viewer, id, started)
+  state.classes.put(class_id, joined)
+  started
 }

@@ -1,10 +1,18 @@
 // A trainer's class: its plateau, and a seat for each trainee.
 import server/store
 import ./plateau { Plateau }
+import ./refusal { Refusal }
 
 pub type Name = Text where 1 <= it.char_count() <= 40, "must have 1 to 40 characters"
 
-pub data Seat { name: Name, code: Text }
+// Who used a seat's code, and the game that it started. This stays once their account is gone.
+pub data Taker { player: Text, game: Text }
+
+pub data Seat { name: Name, code: Text, taker: Taker? }
+
+pub fn Seat.is_taken_by(self, person: Str) -> Bool {
+  @taker is some(taker) and taker.player == person
+}
 
 pub type Class {
   pub readonly trainer: Text,
@@ -17,14 +25,38 @@ pub type Class {
 
 pub Class is store.Row
 
+// Each trainee is a name and a code.
 pub fn Class.new(
   trainer: Str,
   now: Moment,
   take name: Name,
   take plateau: Plateau,
-  take seats: List<Seat>,
+  trainees: [(Name, Text)],
 ) -> Class {
+  seats = trainees.map(((trainee, code)) => Seat { name: trainee, code, taker: none })
   Class { trainer, started: now, name, plateau, seats, is_closed: false }
 }
 
-pub fn Class.has_member(self, person: Str) -> Bool { @trainer == person }
+pub fn Class.has_trainee(self, person: Str) -> Bool { @seats.any(seat => seat.is_taken_by(person)) }
+
+pub fn Class.has_member(self, person: Str) -> Bool { @trainer == person or @has_trainee(person) }
+
+pub fn Class.take_seat(edit self, at: Int, take taker: Taker) {
+  require 0 <= at < @seats.size
+
+  if @trainer == taker.player { fail Refusal.own_class }
+  if @seats[at].taker is not none { fail Refusal.seat_taken }
+  if @has_trainee(taker.player) { fail Refusal.already_seated }
+  @seats[at].taker = taker
+}
+
+// Whether this is the same class, on the same plateau, and every code that was used still is.
+pub fn Class.continues(self, earlier: Class) -> Bool {
+  @trainer == earlier.trainer
+    and @plateau == earlier.plateau
+    and @seats.size == earlier.seats.size
+    and every at, seat in @seats {
+      was = earlier.seats[at]
+      seat.code == was.code and (was.taker is none or seat.taker == was.taker)
+    }
+}

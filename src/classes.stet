@@ -4,7 +4,7 @@ import json { Json }
 import server/http { Created, Request, Response, SignedIn }
 import server/verbs { Verbs }
 import ./access
-import ./class { Class, Name, Seat }
+import ./class { Class, Name }
 import ./plateau
 import ./state { database }
 
@@ -15,11 +15,16 @@ pub fn add_routes(edit router: http.Router<Text>) {
   router.write("DELETE /classes/:id", delete)
 }
 
-data SeatView { name: Text, code: Text }
+data SeatView { name: Text, code: Text? }
+SeatView is Json { writes_null = true }
+
 data ClassView is Json { id: Text, name: Text, is_closed: Bool, seats: List<SeatView> }
 
-fn class_view(id: Str, class: Class) -> ClassView {
-  seats = class.seats.map(seat => SeatView { name: seat.name, code: seat.code })
+fn class_view(id: Str, class: Class, person: Str) -> ClassView {
+  is_trainer = class.trainer == person
+  seats = class.seats
+    .filter(seat => is_trainer or seat.is_taken_by(person))
+    .map(seat => SeatView { name: seat.name, code: if is_trainer { seat.code } else { none } })
   ClassView { id, name: class.name, is_closed: class.is_closed, seats }
 }
 
@@ -34,12 +39,12 @@ fn random_token() -> Text { codec.hex(Random.bytes(16)) }
 fn start(caller: SignedIn<Text>, request: Request, new: NewClass) -> Response {
   // This may take several tries, so it's done before the write, which others wait for.
   invented = plateau.invent()
-  seats = new.trainees.map(name => Seat { name, code: random_token() })
+  trainees = new.trainees.map(name => (name, random_token()))
   id = random_token()
   database.write(request, caller, (state, tx) => {
-    class = Class(tx.user_id, tx.now, new.name, invented, seats)
+    class = Class(tx.user_id, tx.now, new.name, invented, trainees)
     state.classes.insert(id, class)
-    Created(class_view(id, class)).respond()
+    Created(class_view(id, class, tx.user_id)).respond()
   })
 }
 
@@ -65,7 +70,7 @@ fn list(caller: SignedIn<Text>, request: Request) -> Headings {
 fn show(caller: SignedIn<Text>, request: Request, id: Str) -> ClassView {
   database.read(
     request,
-    state => class_view(id, access.class(state, access.viewer_for(caller), id)),
+    state => class_view(id, access.class(state, access.viewer_for(caller), id), caller.id),
   )
 }
 

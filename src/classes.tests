@@ -1,6 +1,6 @@
 // Scenes with classes, on the real server.
 import server/scenarios { Reply, TestClient, anonymous, wait }
-import ./main { sign_up, start_class, with_server }
+import ./main { drill, play, sign_up, start_class, start_game, take_seat, with_server }
 
 with scenarios
 
@@ -84,5 +84,78 @@ test "a trainer has at most 20 classes, which are listed oldest first" {
 
     _ = tia.delete(classes[0].path)
     expect start_class(tia, "One more", ["Ann"]).status() == 201
+  })
+}
+
+// Returns the new game's path.
+fn sit(player: TestClient, code: Str) -> Text { "/games/{take_seat(player, code).text_at("id")}" }
+
+fn conflict(reply: Reply) -> Text {
+  expect reply.status() == 409
+  reply.text_at("error")
+}
+
+// Drills H2 in that week, plays it, and returns the result as JSON.
+fn sample_h2(player: TestClient, game: Str, week: Int = 1) -> Text {
+  expect drill(player, game, "H2").status() == 201 and play(player, game, week).status() == 200
+  player.get("{game}/boreholes").json_at("boreholes.0.result")
+}
+
+test "a code starts one game, and no refusal uses it up" {
+  with_server(() => {
+    (tia, ann, bob, eve) = (sign_up("tia"), sign_up("ann"), sign_up("bob"), sign_up("eve"))
+    class = start_january(tia)
+    expect conflict(take_seat(tia, class.codes[0])) == "own_class"
+
+    seated = take_seat(ann, class.codes[0])
+    game = "/games/{seated.text_at("id")}"
+    expect seated.status() == 201 and seated.text_at("class") == class.id
+    expect seated.int_at("next_week") == 1 and ann.get(game).body == seated.body
+    expect ann.get("/games").json_at("games.0") == seated.body
+    expect ann.get("/classes").body == tia.get("/classes").body
+
+    expect conflict(take_seat(eve, class.codes[0])) == "seat_taken"
+    expect conflict(take_seat(ann, class.codes[0])) == "seat_taken"
+    expect conflict(take_seat(tia, class.codes[0])) == "own_class"
+    expect conflict(take_seat(ann, class.codes[1])) == "already_seated"
+    expect take_seat(bob, class.codes[1]).status() == 201
+    for code in ["nope", "", "x".repeat(60_000), class.id, class.codes[2][..31]] {
+      expect take_seat(eve, code).status() == 404
+    }
+
+    expect conflict(ann.delete(game)) == "in_a_class"
+    expect bob.delete(game).status() == 404 and tia.delete(game).status() == 404
+    expect ann.get("/games").int_at("games.size") == 1
+      and eve.get("/games").int_at("games.size") == 0
+  })
+}
+
+test "a seat counts toward the limit of 100 games, and its code can be used once there's room" {
+  with_server(() => {
+    (class, ann) = (start_january(sign_up("tia")), sign_up("ann"))
+    games = List.filled_by(100, _ => start_game(ann))
+    expect take_seat(ann, class.codes[0]).body == ann.post("/games", "").body
+    expect ann.get(class.path).status() == 404
+
+    _ = ann.delete(games[0])
+    expect take_seat(ann, class.codes[0]).status() == 201
+    expect ann.post("/games", "").status() == 409
+  })
+}
+
+test "a class plays one plateau, which isn't another class's or the practice plateau" {
+  with_server(() => {
+    (tia, ann, bob, cam) = (sign_up("tia"), sign_up("ann"), sign_up("bob"), sign_up("cam"))
+    (class, other) = (start_january(tia), start_january(tia))
+    result = sample_h2(ann, sit(ann, class.codes[0]))
+    expect sample_h2(bob, sit(bob, class.codes[1])) == result
+    expect cam.get("{sit(cam, class.codes[2])}/estimates").int_at("samples") == 0
+    expect sample_h2(ann, sit(ann, other.codes[0])) != result
+
+    practice = start_game(ann)
+    expect ann.get(practice).json_at("class") == "null" and sample_h2(ann, practice) != result
+    holes = ann.get("{practice}/boreholes")
+    expect List.filled_by(5, at => holes.json_at("boreholes.0.result.{at}.alumina"))
+      == ["34.96", "42.92", "46.30", "42.92", "38.09"]
   })
 }

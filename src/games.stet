@@ -5,25 +5,36 @@ import server/verbs { Verbs }
 import ./access
 import ./game { Game }
 import ./outcome
+import ./refusal { Refusal }
 import ./state { database }
 import ./views { LandView }
 
 pub fn add_routes(edit router: http.Router<Text>) {
   router.write("POST /games", start)
+  router.write("POST /seats", take_seat)
   router.read("GET /games", list)
   router.read("GET /games/:id", show)
   router.write("DELETE /games/:id", delete)
 }
 
-data Summary { id: Text, started: Moment, next_week: Int?, profit: Int, land: LandView }
+data Summary {
+  id: Text,
+  class: Text?,
+  started: Moment,
+  next_week: Int?,
+  profit: Int,
+  land: LandView,
+}
+
 Summary is Json { writes_null = true }
 
-fn summary(id: Str, game: Game) -> Summary {
+fn summary(id: Str, take class: Text?, game: Game) -> Summary {
   claim result.land.restored_plots == game.mine.restored_count()
   claim result.land.open_plots == game.mine.stripped_count() - game.mine.restored_count()
 
   Summary {
     id,
+    class,
     started: game.started,
     next_week: game.next_week(),
     profit: game.profit(),
@@ -35,7 +46,17 @@ fn start(caller: SignedIn<Text>, request: Request) -> Response {
   database.write(request, caller, (state, tx) => {
     (id, game) = (tx.new_id(), Game(tx.now))
     access.add(edit state, access.writer_for(tx), id, game)
-    Created(summary(id, game)).respond()
+    Created(summary(id, none, game)).respond()
+  })
+}
+
+data SeatCode is Json { code: Text }
+
+fn take_seat(caller: SignedIn<Text>, request: Request, sent: SeatCode) -> Response {
+  database.write(request, caller, (state, tx) => {
+    id = tx.new_id()
+    game = access.take_seat(edit state, access.writer_for(tx), sent.code, id, tx.now)
+    Created(summary(id, state.class_id_of(id), game)).respond()
   })
 }
 
@@ -45,22 +66,27 @@ fn list(caller: SignedIn<Text>, request: Request) -> Summaries {
   database.read(request, state => {
     viewer = access.viewer_for(caller)
     ids = state.games.all().under(viewer.player()).keys()
-    Summaries { games: ids.map(((_, id)) => summary(id, access.game(state, viewer, id))) }
+    Summaries {
+      games: ids.map(
+        ((_, id)) => summary(id, state.class_id_of(id), access.game(state, viewer, id))
+      ),
+    }
   })
 }
 
 fn show(caller: SignedIn<Text>, id: Str) -> Summary {
   claim if succeeds {
-    last access.find_game(caller, id) returned game and result == summary(id, game)
+    last access.find_game(caller, id) returned game and result == summary(id, result.class, game)
   }
 
-  summary(id, access.find_game(caller, id))
+  summary(id, database.state().class_id_of(id), access.find_game(caller, id))
 }
 
 fn delete(caller: SignedIn<Text>, request: Request, id: Str) -> Response {
   database.write(request, caller, (state, tx) => {
     viewer = access.writer_for(tx)
     _ = access.game(state, viewer, id)  // This fails unless the viewer has such a game.
+    if state.class_of(id) is not none { fail Refusal.in_a_class.conflict() }
     state.games.remove(viewer.key(id))
     http.empty(204)
   })

@@ -458,6 +458,10 @@ pub fn start_class(trainer: TestClient, name: Str, trainees: [Text]) -> Reply {
   trainer.post("/classes", json.object().put("name", name).put("trainees", trainees).finish())
 }
 
+pub fn take_seat(player: TestClient, code: Str) -> Reply {
+  player.post("/seats", json.object().put("code", code).finish())
+}
+
 // The tests that use this find each route by themselves. If one of them can't make a request work,
 // send that route one here.
 fn set_up_customer(name: Str) -> Customer {
@@ -471,13 +475,15 @@ fn set_up_customer(name: Str) -> Customer {
 
 fn set_up_trainer(name: Str) -> Customer {
   customer = set_up_customer(name)
-  _ = start_class(customer.people[0], "{name}'s class", ["{name}'s trainee"])
-  customer
+  class = start_class(customer.people[0], "{name}'s class", ["{name}'s trainee", "{name}'s spare"])
+  trainee = sign_up("{name}-trainee")
+  _ = take_seat(trainee, class.text_at("seats.0.code"))
+  Customer { ..customer, people: customer.people + [trainee] }
 }
 
 test "each route keeps players apart" with scenarios {
   set_time_limit(5m)
-  access_test.run(with_server, set_up_trainer)
+  access_test.run(with_server, set_up_trainer, [:shared_input("POST /seats", "code")])
 }
 
 // This fails if a generated request breaks a rule in state.stet, causes a panic or gets a 500.

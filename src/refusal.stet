@@ -1,4 +1,5 @@
 // The ways in which the game's rules refuse what a player asks for.
+import error
 
 pub table Refusal   | reason: Literal {
   already_drilled   | "that plot already has a borehole"
@@ -16,4 +17,10 @@ pub table Refusal   | reason: Literal {
   not_backfilled    | "the pit needs more backfill first"
   already_restored  | "that plot has already been replanted"
   trucks_are_busy   | "the trucks can't move that many tons in one week"
+  own_class         | "a trainer can't take a seat in their own class"
+  seat_taken        | "that code has already been used"
+  already_seated    | "you already have a seat in that class"
+  in_a_class        | "a class's game can't be deleted"
 }
+
+pub fn Refusal.conflict(self) -> error.Error { error.conflict("{@reason}", code: "{self}") }

@@ -10,12 +10,24 @@ const max_games = 100
 const max_classes = 20
 
 // A class's members are its trainer, and the players who've taken its seats.
-pub data ClassIndexes { trainer: store.Index<Text>, member: store.Index<Text> }
+pub data ClassIndexes {
+  trainer: store.Index<Text>,
+  member: store.Index<Text>,
+  code: store.Index<Text>,
+  game: store.Index<Text>,
+}
 
 pub ClassIndexes is store.Indexes<Text, Class> {
   fn add_keys(edit self, _id: Text, class: Class) {
     @trainer.add(class.trainer)
     @member.add(class.trainer)
+    for seat in class.seats {
+      @code.add_unique(seat.code)
+      if seat.taker is some(taker) {
+        @member.add(taker.player)
+        @game.add_unique(taker.game)
+      }
+    }
   }
 }
 
@@ -26,6 +38,15 @@ pub type State {
 }
 
 pub State is store.Tables
+
+// A game doesn't name its class, so deleting a class frees its games without changing them.
+pub fn State.class_of(self, game_id: Str) -> Class? {
+  (try @classes.find(it => it.game, game_id)).1
+}
+
+pub fn State.class_id_of(self, game_id: Str) -> Text? {
+  @classes.all_with_key(it => it.game, game_id).keys().first()
+}
 
 spec fn State.is_valid(self) -> Bool {
   every key: (Text, Text) {
@@ -84,6 +105,44 @@ pub State is saved_state.Stored {
 
     kept_by_trainer = tx.keeps_rule("only its trainer starts or deletes a class", by_trainer)
     proved require kept_by_trainer
+
+    codes_stay_used = classes.all_changes(
+      before.classes,
+      (_, old_row, new_row) => match (old_row, new_row) {
+        (some(earlier), some(later)) => later.continues(earlier)
+        else => true
+      },
+    )
+    kept_codes =
+      tx.keeps_rule("a class keeps its plateau, and a used code stays used", codes_stay_used)
+    proved require kept_codes
+
+    seats_start_games = classes.all_changes(before.classes, (_, earlier, later) => {
+      class = later else return true
+      every at, seat in class.seats {
+        if seat.taker is some(taker) and earlier?.seats.get(at)?.taker is none {
+          taker.player == tx.user_id
+            and not before.games.has(viewer.key(taker.game))
+            and access.is_on_plateau(after, viewer, taker.game, class.plateau)
+        } else {
+          true
+        }
+      }
+    })
+
+    kept_seats =
+      tx.keeps_rule("a seat's taker gets a new game on its class's plateau", seats_start_games)
+    proved require kept_seats
+
+    tx.guard_rule(
+      "a class's plateau is only played from one of its seats",
+      games.all_changes(before.games, ((_, id), earlier, later) => {
+        earlier is not none
+          or later is none
+          or access.is_on_plateau(after, viewer, id, none)
+          or after.class_of(id) is not none
+      }),
+    )
 
     tx.guard_rule(
       "a trainer has at most 20 classes",

@@ -1,6 +1,6 @@
 // These tests break each rule in `State.rules` on purpose. The routes never do, so nothing else
 // would notice if a rule were weakened or removed.
-import ./class { Seat }
+import ./class { Taker }
 import ./grid { Plot }
 import ./ground { Grade, Ground }
 import ./plateau
@@ -93,14 +93,31 @@ test "a removed member's games are deleted, and nobody else's are" {
 }
 
 fn new_class(trainer: Str) -> Class {
-  seats: List<Seat> = [Seat { name: "Ann", code: "a" }, Seat { name: "Bo", code: "b" }]
-  Class(trainer, Moment.epoch(), "January", plateau.invent(), seats)
+  Class(trainer, Moment.epoch(), "January", plateau.invent(), [
+    ("Ann", "a"),
+    ("Bo", "b"),
+    ("Cy", "c"),
+  ])
 }
 
-// Like `is_allowed`, starting from a State in which Tia has the class "c".
+fn the_class(state: State) -> Class { state.classes.get("c") else panic("there's a class") }
+
+// In these tests, a trainee's game has their own name as its id.
+fn seat(edit state: State, at: Int, player: Str) {
+  _ = state.classes.update("c", class => class.take_seat(at, Taker { player, game: player }))
+}
+
+fn start_in_class(edit state: State, player: Str) {
+  state.games.put((player, player), Private(player, Game(Moment.epoch(), the_class(state).plateau)))
+}
+
+// Like `is_allowed`, starting from a State in which Tia has the class "c", and Bo has taken its
+// second seat.
 fn is_allowed_in_class(user_id: Str, make_edit: fn(edit State)) -> Bool {
   var before = State {}
   before.classes.put("c", new_class("tia"))
+  seat(edit before, 1, "bo")
+  start_in_class(edit before, "bo")
   var after = copy before, tx = saved_state.fake_tx(user_id, Moment.epoch())
   make_edit(edit after)
   saved_state.run_rules(before, after, edit tx)
@@ -111,4 +128,35 @@ test "only its trainer starts or deletes a class" {
   user = each("tia", "ann")
   expect is_allowed(user, state => state.classes.put("c", new_class("tia"))) == (user == "tia")
   expect is_allowed_in_class(user, state => state.classes.remove("c")) == (user == "tia")
+}
+
+test "a class keeps its plateau, and a used code stays used" {
+  expect not is_allowed_in_class("tia", state => {
+    trainees: List<(class.Name, Text)> = [("Ann", "a"), ("Bo", "b"), ("Cy", "c")]
+    state.classes.put(
+      "c",
+      Class("tia", Moment.epoch(), "January", the_class(state).plateau, trainees),
+    )
+  })
+
+  expect not is_allowed_in_class("bo", state => {
+    state.classes.put("c", new_class("tia"))
+    seat(edit state, 1, "bo")
+  })
+}
+
+test "a seat and a new game on its class's plateau only come together" {
+  user = each("ann", "tia")
+  expect is_allowed_in_class(user, state => {
+    seat(edit state, 0, "ann")
+    start_in_class(edit state, "ann")
+  }) == (user == "ann")
+
+  expect not is_allowed_in_class("ann", state => seat(edit state, 0, "ann"))
+  expect not is_allowed_in_class("ann", state => start_in_class(edit state, "ann"))
+  elsewhere = each(none, some(plateau.invent()))
+  expect not is_allowed_in_class("ann", state => {
+    seat(edit state, 0, "ann")
+    state.games.put(("ann", "ann"), Private("ann", Game(Moment.epoch(), elsewhere)))
+  })
 }

@@ -34,6 +34,8 @@ fn main() {
   api.auth = web.bearer_from_secret(copy token, url)
 
   game = "0664a1c943e8580558df52c74ba6059a"
+  summary = api.request("/games/{game}", web.Request {})
+  ensure(summary.text().contains(`"class":null`), "it's a practice game")
   first = api.request("/games/{game}/weeks/1", web.Request {})
   ensure(first.text() == first_report, "week 1's report is kept")
   second = api.request("/games/{game}/weeks/2/play", web.Request { method: "POST" })
