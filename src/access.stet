@@ -1,11 +1,11 @@
-// Who may do what: a player may do anything with their own games, and nothing with anyone else's.
-// Handlers look inside rows only through these functions.
+// Who may do what: a player may do anything with their own games, and a trainer may read those in
+// their classes. Handlers look inside rows only through these functions.
 
 import error
 import server/http { Request, Response, SignedIn }
 import server/private_rows { Private, Reader }
 import server/saved_state { Tx }
-import ./class { Class, Taker }
+import ./class { Class, Seat, Taker }
 import ./game { Game }
 import ./plateau { Plateau }
 import ./refusal { Refusal }
@@ -78,14 +78,33 @@ pub spec fn is_playable(stored: Private<Game>) -> Bool {
   if stored.read(private_rows.read_as(stored.owner)) is some(saved) { saved.is_playable() }
 }
 
+// Returns none unless the game is in a class that the viewer trains.
+pub fn trainees_game(state: State, viewer: Viewer, id: Str) -> Game? {
+  found = try state.class_of(id)
+  if found.trainer != viewer.player() { return none }
+  seated_game(state, try found.seats.first_where(seat => seat.taker?.game == id))
+}
+
+// Returns none if the seat is empty, or its taker's account is gone. This doesn't ask who wants it.
+fn seated_game(state: State, seat: Seat) -> Game? {
+  taker = try seat.taker
+  stored = try state.games.get((taker.player, taker.game))
+  stored.read(private_rows.read_as(taker.player))
+}
+
+fn visible_game(state: State, viewer: Viewer, id: Str) -> Game {
+  trainees_game(state, viewer, id) else game(state, viewer, id)
+}
+
+// This is only for reading, since it also finds the games of the caller's trainees.
 pub fn find_game(caller: SignedIn<Text>, id: Str) -> Game {
   claim if succeeds {
-    any game(_, viewer, asked) returned found {
+    any visible_game(_, viewer, asked) returned found {
       viewer.reader.owner == caller.id and asked == id and identical(result, found)
     }
   }
 
-  game(database.state(), viewer_for(caller), id)
+  visible_game(database.state(), viewer_for(caller), id)
 }
 
 // Edits one of the caller's games in a single change. If the game refuses, nothing is saved and the

@@ -1,6 +1,8 @@
 // Scenes with classes, on the real server.
-import server/scenarios { Reply, TestClient, anonymous, wait }
-import ./main { drill, play, sign_up, start_class, start_game, take_seat, with_server }
+import server/scenarios { Reply, TestClient, anonymous, served_routes, wait }
+import ./main {
+  drill, play, schedule, strip_c6, sign_up, start_class, start_game, take_seat, with_server,
+}
 
 with scenarios
 
@@ -157,5 +159,46 @@ test "a class plays one plateau, which isn't another class's or the practice pla
     holes = ann.get("{practice}/boreholes")
     expect List.filled_by(5, at => holes.json_at("boreholes.0.result.{at}.alumina"))
       == ["34.96", "42.92", "46.30", "42.92", "38.09"]
+  })
+}
+
+// The path of every GET route under that game, with week 1 for a week.
+fn read_paths(game: Str) -> List<Text> {
+  served_routes()
+    .filter(((method, path)) => method == "GET" and path.starts_with("/games/:id"))
+    .map(((_, path)) => path.replace("/games/:id", game).replace(":week", "1"))
+}
+
+fn try_writes(player: TestClient, game: Str, week: Int) -> List<Reply> {
+  [drill(player, game, "J8"), schedule(player, game, [(week, "")]), play(player, game, week)]
+}
+
+test "a trainer reads all of a class's game and changes none of it, and classmates get 404" {
+  with_server(() => {
+    (tia, ann, bob, eve) = (sign_up("tia"), sign_up("ann"), sign_up("bob"), sign_up("eve"))
+    (class, other) = (start_january(tia), start_january(eve))
+    (game, practice) = (sit(ann, class.codes[0]), start_game(ann))
+
+    // Eve trains Ann too, but in another class.
+    elsewhere = sit(ann, other.codes[0])
+    _ = sit(bob, class.codes[1])
+    _ = schedule(ann, game, [(1, strip_c6)])
+    for path in [game, practice, elsewhere] { _ = sample_h2(ann, path) }
+
+    for stranger in [tia, bob, eve] {
+      expect try_writes(stranger, game, 2).all(reply => reply.status() == 404)
+    }
+
+    expect read_paths(game).size == 8
+    for path in read_paths(game) {
+      expect tia.get(path).status() == 200 and tia.get(path).body == ann.get(path).body
+      expect bob.get(path).status() == 404 and eve.get(path).status() == 404
+    }
+
+    for path in read_paths(practice) + read_paths(elsewhere) {
+      expect tia.get(path).status() == 404
+    }
+
+    expect tia.get("/games").body == `{"games":[]}`
   })
 }

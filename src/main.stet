@@ -24,8 +24,12 @@ import ./state { database }
 import ./weeks
 
 // A saved game can only be read for its player, once they've signed in or in a change that's made
-// for them. That takes this claim and those in access.stet.
-claim never uses private_rows.read_as except [access.viewer_for, access.writer_for]
+// for them, or for its class's trainer. That takes this claim and those in access.stet.
+claim never uses private_rows.read_as except [
+  access.viewer_for,
+  access.writer_for,
+  access.trainees_game,
+]
 
 // The real ground is used by the route that plays a week, which sends nothing but the report.
 claim never uses plateau.real_ground except [weeks.play]

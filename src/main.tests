@@ -144,7 +144,7 @@ pub fn schedule(player: TestClient, game: Str, plans: [(Int, Str)]) -> Reply {
   player.patch("{game}/schedule", "\{\"weeks\":[{weeks}]}")
 }
 
-const strip_c6 = `{"do":"dig","plot":"C6","level":0,"to":"topsoil:C6"},{"do":"dig","plot":"C6","level":1,"to":"dump"}`
+pub const strip_c6 = `{"do":"dig","plot":"C6","level":0,"to":"topsoil:C6"},{"do":"dig","plot":"C6","level":1,"to":"dump"}`
 const mine_c6 = `{"do":"dig","plot":"C6","level":2,"to":"stockpile:1"}`
 
 test "a schedule is accepted only if the whole rest of the season can be carried out"
