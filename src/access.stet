@@ -9,6 +9,7 @@ import ./class { Class, Seat, Taker }
 import ./game { Game }
 import ./plateau { Plateau }
 import ./refusal { Refusal }
+import ./standings { Standing }
 import ./state { database, State }
 import ./work { BadOrder }
 
@@ -147,6 +148,13 @@ pub fn class(state: State, viewer: Viewer, id: Str) -> Class {
   found = error.found(state.classes.get(id))
   if not found.has_member(viewer.player()) { fail error.not_found() }
   found
+}
+
+// This reads every game in the class, and returns just what the viewer may be shown of them.
+pub fn class_standings(state: State, viewer: Viewer, id: Str) -> List<Standing> {
+  found = class(state, viewer, id)
+  scores = found.seats.map(seat => seated_game(state, seat).map(standings.score_of))
+  standings.shown_to(viewer.player(), found, scores)
 }
 
 pub fn trained_class(state: State, viewer: Viewer, id: Str) -> Class {

@@ -3,10 +3,11 @@ import codec
 import json { Json }
 import server/http { Created, Request, Response, SignedIn }
 import server/verbs { Verbs }
-import ./access
+import ./access { Viewer }
 import ./class { Class, Name }
 import ./plateau
-import ./state { database }
+import ./standings { Standing }
+import ./state { database, State }
 
 pub fn add_routes(edit router: http.Router<Text>) {
   router.write("POST /classes", start)
@@ -15,16 +16,11 @@ pub fn add_routes(edit router: http.Router<Text>) {
   router.write("DELETE /classes/:id", delete)
 }
 
-data SeatView { name: Text, code: Text? }
-SeatView is Json { writes_null = true }
+data ClassView is Json { id: Text, name: Text, is_closed: Bool, seats: List<Standing> }
 
-data ClassView is Json { id: Text, name: Text, is_closed: Bool, seats: List<SeatView> }
-
-fn class_view(id: Str, class: Class, person: Str) -> ClassView {
-  is_trainer = class.trainer == person
-  seats = class.seats
-    .filter(seat => is_trainer or seat.is_taken_by(person))
-    .map(seat => SeatView { name: seat.name, code: if is_trainer { seat.code } else { none } })
+fn class_view(state: State, viewer: Viewer, id: Str) -> ClassView {
+  class = access.class(state, viewer, id)
+  seats = access.class_standings(state, viewer, id)
   ClassView { id, name: class.name, is_closed: class.is_closed, seats }
 }
 
@@ -42,9 +38,8 @@ fn start(caller: SignedIn<Text>, request: Request, new: NewClass) -> Response {
   trainees = new.trainees.map(name => (name, random_token()))
   id = random_token()
   database.write(request, caller, (state, tx) => {
-    class = Class(tx.user_id, tx.now, new.name, invented, trainees)
-    state.classes.insert(id, class)
-    Created(class_view(id, class, tx.user_id)).respond()
+    state.classes.insert(id, Class(tx.user_id, tx.now, new.name, invented, trainees))
+    Created(class_view(state, access.writer_for(tx), id)).respond()
   })
 }
 
@@ -68,10 +63,7 @@ fn list(caller: SignedIn<Text>, request: Request) -> Headings {
 }
 
 fn show(caller: SignedIn<Text>, request: Request, id: Str) -> ClassView {
-  database.read(
-    request,
-    state => class_view(id, access.class(state, access.viewer_for(caller), id), caller.id),
-  )
+  database.read(request, state => class_view(state, access.viewer_for(caller), id))
 }
 
 fn delete(caller: SignedIn<Text>, request: Request, id: Str) -> Response {

@@ -1,4 +1,5 @@
 // Scenes with classes, on the real server.
+import json
 import server/scenarios { Reply, TestClient, anonymous, served_routes, wait }
 import ./main {
   drill, play, schedule, strip_c6, sign_up, start_class, start_game, take_seat, with_server,
@@ -33,6 +34,9 @@ test "a class starts with a seat and a code for each trainee, and only its train
     class = started(reply)
     expect reply.status() == 201
     expect column(reply, "name") == [`"Ann"`, `"Bob"`, `"Cam"`, `"Dan"`, `"Fay"`]
+    expect reply.json_at("seats.0").replace(class.codes[0], "CODE")
+      == `{"name":"Ann","code":"CODE","status":"empty","game":null,"weeks_played":null,"profit":null,"ships_on_grade":null,"open_plots":null,"restored_plots":null,"rank":null}`
+    expect column(reply, "status") == List.filled(5, `"empty"`)
     expect Set.of(class.codes).size == 5 and class.codes.all(code => code.size == 32)
     expect tia.get(class.path).body == reply.body
     expect tia.get("/classes").body
@@ -200,5 +204,78 @@ test "a trainer reads all of a class's game and changes none of it, and classmat
     }
 
     expect tia.get("/games").body == `{"games":[]}`
+  })
+}
+
+data Trainee { client: TestClient, game: Text }
+
+fn Trainee.game_id(self) -> Text { json.quote(@game.trim_prefix("/games/")) }
+
+fn Trainee.play_weeks(self, first: Int, last: Int) {
+  for week in first..=last { expect play(@client, @game, week).status() == 200 }
+}
+
+// `h2` is the result of Ann's borehole.
+data January {
+  class: Started,
+  tia: TestClient,
+  ann: Trainee,
+  bob: Trainee,
+  cam: Trainee,
+  dan: Trainee,
+  h2: Text,
+}
+
+fn enroll(name: Str, code: Str) -> Trainee {
+  client = sign_up(name)
+  Trainee { client, game: sit(client, code) }
+}
+
+// Four trainees have seats. Ann and Bob have each drilled H2 and played a week.
+fn begin_january() -> January {
+  tia = sign_up("tia")
+  class = start_january(tia)
+  (ann, bob) = (enroll("ann", class.codes[0]), enroll("bob", class.codes[1]))
+  (cam, dan) = (enroll("cam", class.codes[2]), enroll("dan", class.codes[3]))
+  _ = sample_h2(bob.client, bob.game)
+  January { class, tia, ann, bob, cam, dan, h2: sample_h2(ann.client, ann.game) }
+}
+
+// Ann and Bob finish, and so does Cam, with a plot left open. Dan plays three weeks.
+fn January.play_on(self) {
+  strip_a1 = `{"do":"dig","plot":"A1","level":0,"to":"topsoil:A1"}`
+  _ = schedule(@cam.client, @cam.game, [(1, strip_a1)])
+  @ann.play_weeks(2, 12)
+  @bob.play_weeks(2, 12)
+  @cam.play_weeks(1, 12)
+  @dan.play_weeks(1, 3)
+}
+
+fn row(class: Reply, field: Str) -> Text { column(class, field).join(" ").replace(`"`, "") }
+
+test "a trainer sees the standings, while a trainee in an open class sees only their own seat" {
+  with_server(() => {
+    january = begin_january()
+    January { class, tia, ann, bob, cam, dan, .. } = january
+    expect ann.client.get(class.path).json_at("seats").replace(ann.game_id(), "GAME")
+      == `[{"name":"Ann","code":null,"status":"playing","game":GAME,"weeks_played":1,"profit":-20000,"ships_on_grade":0,"open_plots":0,"restored_plots":0,"rank":null}]`
+
+    january.play_on()
+    seen = tia.get(class.path)
+    expect row(seen, "name") == "Ann Bob Cam Dan Fay"
+    expect row(seen, "status") == "finished finished finished playing empty"
+    expect row(seen, "weeks_played") == "12 12 12 3 null"
+    expect row(seen, "profit") == "-1100000 -1100000 -1184000 -120000 null"
+    expect row(seen, "rank") == "1 1 3 null null"
+    expect row(seen, "open_plots") == "0 0 1 0 null"
+    expect row(seen, "ships_on_grade") == "0 0 0 0 null"
+    expect row(seen, "code") == class.codes.join(" ")
+    expect column(seen, "game") == [ann, bob, cam, dan].map(each => each.game_id()) + ["null"]
+
+    own = ann.client.get(class.path)
+    expect row(own, "name") == "Ann"
+      and row(own, "status") == "finished"
+      and row(own, "rank") == "null"
+    expect ann.client.delete(class.path).status() == 403
   })
 }

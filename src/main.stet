@@ -24,11 +24,13 @@ import ./state { database }
 import ./weeks
 
 // A saved game can only be read for its player, once they've signed in or in a change that's made
-// for them, or for its class's trainer. That takes this claim and those in access.stet.
+// for them, or for its class's trainer or standings. That takes this claim and those in
+// access.stet.
 claim never uses private_rows.read_as except [
   access.viewer_for,
   access.writer_for,
   access.trainees_game,
+  access.class_standings,
 ]
 
 // The real ground is used by the route that plays a week, which sends nothing but the report.

@@ -21,10 +21,12 @@ test "the plateau is the one that saved games were played on" {
   expect fingerprint == 239524516
 }
 
-fn seeded_ground(number: Int) -> Ground {
+pub fn seeded(number: Int) -> Plateau {
   var rng = random.new(number)
-  invent_from(() => rng.float()).ground
+  invent_from(() => rng.float())
 }
+
+fn seeded_ground(number: Int) -> Ground { seeded(number).ground }
 
 fn is_ore(grade: Grade) -> Bool { grade.alumina >= 42 and grade.silica <= 5 }
 
