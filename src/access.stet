@@ -108,8 +108,8 @@ pub fn find_game(caller: SignedIn<Text>, id: Str) -> Game {
   visible_game(database.state(), viewer_for(caller), id)
 }
 
-// Edits one of the caller's games in a single change. If the game refuses, nothing is saved and the
-// caller gets 409.
+// Edits one of the caller's games in a single change. If the game refuses, or its class is closed,
+// nothing is saved and the caller gets 409.
 pub fn change_game(
   caller: SignedIn<Text>,
   request: Request,
@@ -119,6 +119,7 @@ pub fn change_game(
   database.write(request, caller, (state, tx) => {
     viewer = writer_for(tx)
     var played = game(state, viewer, id)
+    if state.is_in_closed_class(id) { fail Refusal.class_closed.conflict() }
     spec found = played
     response = change(edit played) catch failure {
       fail match failure {

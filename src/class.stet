@@ -44,16 +44,21 @@ pub fn Class.has_member(self, person: Str) -> Bool { @trainer == person or @has_
 pub fn Class.take_seat(edit self, at: Int, take taker: Taker) {
   require 0 <= at < @seats.size
 
+  if @is_closed { fail Refusal.class_closed }
   if @trainer == taker.player { fail Refusal.own_class }
   if @seats[at].taker is not none { fail Refusal.seat_taken }
   if @has_trainee(taker.player) { fail Refusal.already_seated }
   @seats[at].taker = taker
 }
 
-// Whether this is the same class, on the same plateau, and every code that was used still is.
+pub fn Class.close(edit self) { @is_closed = true }
+
+// Whether this is the same class, on the same plateau, and every code that was used still is. Once
+// it's closed, it stays as it is.
 pub fn Class.continues(self, earlier: Class) -> Bool {
   @trainer == earlier.trainer
     and @plateau == earlier.plateau
+    and (not earlier.is_closed or (@is_closed and @seats == earlier.seats))
     and @seats.size == earlier.seats.size
     and every at, seat in @seats {
       was = earlier.seats[at]

@@ -1,4 +1,4 @@
-// The routes that start, show and delete classes.
+// The routes that start, show, close and delete classes.
 import codec
 import json { Json }
 import server/http { Created, Request, Response, SignedIn }
@@ -13,6 +13,7 @@ pub fn add_routes(edit router: http.Router<Text>) {
   router.write("POST /classes", start)
   router.read("GET /classes", list)
   router.read("GET /classes/:id", show)
+  router.write("POST /classes/:id/close", close)
   router.write("DELETE /classes/:id", delete)
 }
 
@@ -64,6 +65,16 @@ fn list(caller: SignedIn<Text>, request: Request) -> Headings {
 
 fn show(caller: SignedIn<Text>, request: Request, id: Str) -> ClassView {
   database.read(request, state => class_view(state, access.viewer_for(caller), id))
+}
+
+fn close(caller: SignedIn<Text>, request: Request, id: Str) -> Response {
+  database.write(request, caller, (state, tx) => {
+    viewer = access.writer_for(tx)
+    var class = access.trained_class(state, viewer, id)
+    class.close()
+    state.classes.put(id, class)
+    http.json_of(200, class_view(state, viewer, id))
+  })
 }
 
 fn delete(caller: SignedIn<Text>, request: Request, id: Str) -> Response {

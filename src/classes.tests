@@ -1,6 +1,6 @@
 // Scenes with classes, on the real server.
 import json
-import server/scenarios { Reply, TestClient, anonymous, served_routes, wait }
+import server/scenarios { Reply, TestClient, anonymous, kill, served_routes, wait }
 import ./main {
   drill, play, schedule, strip_c6, sign_up, start_class, start_game, take_seat, with_server,
 }
@@ -277,5 +277,55 @@ test "a trainer sees the standings, while a trainee in an open class sees only t
       and row(own, "status") == "finished"
       and row(own, "rank") == "null"
     expect ann.client.delete(class.path).status() == 403
+  })
+}
+
+fn close_class(person: TestClient, class: Started) -> Reply {
+  person.post("{class.path}/close", "")
+}
+
+test "closing is final, ends play, and shows every trainee the standings" {
+  with_server(() => {
+    (january, eve) = (begin_january(), sign_up("eve"))
+    January { class, tia, ann, dan, .. } = january
+    january.play_on()
+    practice = start_game(dan.client)
+    expect close_class(ann.client, class).status() == 403
+      and close_class(eve, class).status() == 404
+
+    closed = close_class(tia, class)
+    expect closed.status() == 200 and closed.json_at("is_closed") == "true"
+    if each(false, true) {
+      kill()
+      scenarios.start([])
+    }
+
+    expect close_class(tia, class).body == closed.body and tia.get(class.path).body == closed.body
+    expect ann.client.get("/classes").json_at("classes.0.is_closed") == "true"
+
+    // Week 3 would be refused anyway, and so would three of these codes.
+    for reply in try_writes(dan.client, dan.game, 4) + try_writes(dan.client, dan.game, 3) {
+      expect conflict(reply) == "class_closed"
+    }
+
+    for (person, at) in [(eve, 4), (eve, 0), (tia, 4), (ann.client, 4)] {
+      expect conflict(take_seat(person, class.codes[at])) == "class_closed"
+    }
+
+    expect conflict(dan.client.delete(dan.game)) == "in_a_class"
+    expect try_writes(tia, dan.game, 4).all(reply => reply.status() == 404)
+    expect play(dan.client, practice, 1).status() == 200
+    for path in read_paths(dan.game) {
+      expect dan.client.get(path).status() == 200 and tia.get(path).status() == 200
+      expect ann.client.get(path).status() == 404
+    }
+
+    seen = ann.client.get(class.path)
+    for field in ["name", "status", "weeks_played", "profit", "open_plots", "rank"] {
+      expect column(seen, field) == column(closed, field)
+    }
+
+    expect row(seen, "code") == "null null null null null"
+    expect column(seen, "game") == [ann.game_id()] + List<Text>.filled(4, "null")
   })
 }

@@ -17,6 +17,7 @@ pub table Refusal   | reason: Literal {
   not_backfilled    | "the pit needs more backfill first"
   already_restored  | "that plot has already been replanted"
   trucks_are_busy   | "the trucks can't move that many tons in one week"
+  class_closed      | "that class has been closed"
   own_class         | "a trainer can't take a seat in their own class"
   seat_taken        | "that code has already been used"
   already_seated    | "you already have a seat in that class"

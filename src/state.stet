@@ -44,6 +44,10 @@ pub fn State.class_of(self, game_id: Str) -> Class? {
   (try @classes.find(it => it.game, game_id)).1
 }
 
+pub fn State.is_in_closed_class(self, game_id: Str) -> Bool {
+  @class_of(game_id)?.is_closed == true
+}
+
 pub fn State.class_id_of(self, game_id: Str) -> Text? {
   @classes.all_with_key(it => it.game, game_id).keys().first()
 }
@@ -100,10 +104,12 @@ pub State is saved_state.Stored {
 
     by_trainer = classes.all_changes(before.classes, (_, earlier, later) => match (earlier, later) {
       (some(class), none) | (none, some(class)) => class.trainer == tx.user_id
-      else => true
+      (some(was), some(class)) => class.is_closed == was.is_closed or was.trainer == tx.user_id
+      (none, none) => true
     })
 
-    kept_by_trainer = tx.keeps_rule("only its trainer starts or deletes a class", by_trainer)
+    kept_by_trainer =
+      tx.keeps_rule("only its trainer starts, closes or deletes a class", by_trainer)
     proved require kept_by_trainer
 
     codes_stay_used = classes.all_changes(
@@ -114,8 +120,15 @@ pub State is saved_state.Stored {
       },
     )
     kept_codes =
-      tx.keeps_rule("a class keeps its plateau, and a used code stays used", codes_stay_used)
+      tx.keeps_rule("a class keeps its plateau, its used codes and its closing", codes_stay_used)
     proved require kept_codes
+
+    play_has_ended = games.all_changes(before.games, ((_, id), earlier, later) => {
+      earlier is none or later is none or not before.is_in_closed_class(id)
+    })
+
+    kept_ended = tx.keeps_rule("a closed class's games don't change", play_has_ended)
+    proved require kept_ended
 
     seats_start_games = classes.all_changes(before.classes, (_, earlier, later) => {
       class = later else return true

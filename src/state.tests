@@ -111,23 +111,27 @@ fn start_in_class(edit state: State, player: Str) {
   state.games.put((player, player), Private(player, Game(Moment.epoch(), the_class(state).plateau)))
 }
 
+fn close(edit state: State) { _ = state.classes.update("c", class => class.close()) }
+
 // Like `is_allowed`, starting from a State in which Tia has the class "c", and Bo has taken its
 // second seat.
-fn is_allowed_in_class(user_id: Str, make_edit: fn(edit State)) -> Bool {
+fn is_allowed_in_class(user_id: Str, is_closed: Bool = false, make_edit: fn(edit State)) -> Bool {
   var before = State {}
   before.classes.put("c", new_class("tia"))
   seat(edit before, 1, "bo")
   start_in_class(edit before, "bo")
+  if is_closed { close(edit before) }
   var after = copy before, tx = saved_state.fake_tx(user_id, Moment.epoch())
   make_edit(edit after)
   saved_state.run_rules(before, after, edit tx)
   tx.broken_rule is none
 }
 
-test "only its trainer starts or deletes a class" {
+test "only its trainer starts, closes or deletes a class" {
   user = each("tia", "ann")
   expect is_allowed(user, state => state.classes.put("c", new_class("tia"))) == (user == "tia")
   expect is_allowed_in_class(user, state => state.classes.remove("c")) == (user == "tia")
+  expect is_allowed_in_class(user, close) == (user == "tia")
 }
 
 test "a class keeps its plateau, and a used code stays used" {
@@ -159,4 +163,31 @@ test "a seat and a new game on its class's plateau only come together" {
     seat(edit state, 0, "ann")
     state.games.put(("ann", "ann"), Private("ann", Game(Moment.epoch(), elsewhere)))
   })
+}
+
+// Puts back the class as it was before it closed.
+fn reopen(edit state: State) {
+  trainees = the_class(state).seats.map(each => (each.name, each.code))
+  state.classes.put(
+    "c",
+    Class("tia", Moment.epoch(), "January", the_class(state).plateau, trainees),
+  )
+  seat(edit state, 1, "bo")
+}
+
+test "a closed class stays closed, and its seats and games stay as they are" {
+  is_closed = each(false, true)
+  expect is_allowed_in_class("tia", is_closed, state => reopen(edit state)) != is_closed
+  expect is_allowed_in_class("ann", is_closed, state => {
+    reopen(edit state)
+    seat(edit state, 0, "ann")
+    start_in_class(edit state, "ann")
+    if is_closed { close(edit state) }
+  }) != is_closed
+
+  expect is_allowed_in_class("bo", is_closed, state => {
+    var drilled_more = Game(Moment.epoch(), the_class(state).plateau)
+    _ = drilled_more.order_borehole(Plot { index: 0 })
+    state.games.put(("bo", "bo"), Private("bo", drilled_more))
+  }) != is_closed
 }
