@@ -6,8 +6,8 @@ limits src/main.stet
   may read $BACKUP_SENT
   // `including` lets an operator link a subfolder to another disk, which they name in MORE_DATA.
   may edit ($DATA or data) including $MORE_DATA
-  // The real ground is used to play a week, and for nothing else.
-  only src/weeks may use src/plateau.stet except src/plateau.invent
+  // The real ground is used to play a week and for a debrief, and for nothing else.
+  only src/weeks, src/debrief may use src/plateau.stet except src/plateau.invent
   // src/privacy is a proof, which is never run.
   only src/weeks, src/privacy may use src/game.Game.play
   // The rules in src/state.stet are proved for every change.

@@ -1,6 +1,8 @@
 // Scenes with classes, on the real server.
 import json
 import server/scenarios { Reply, TestClient, anonymous, kill, served_routes, wait }
+import ./grid
+import ./ground { Percent }
 import ./main {
   drill, play, schedule, strip_c6, sign_up, start_class, start_game, take_seat, with_server,
 }
@@ -327,5 +329,40 @@ test "closing is final, ends play, and shows every trainee the standings" {
 
     expect row(seen, "code") == "null null null null null"
     expect column(seen, "game") == [ann.game_id()] + List<Text>.filled(4, "null")
+  })
+}
+
+data Level { level: Int, alumina: Percent, silica: Percent }
+data RealPlot { plot: Text, levels: List<Level> }
+data Debrief is Json { plots: List<RealPlot> }
+
+test "a class's real ground is shown to its members once it's closed, and to nobody before" {
+  with_server(() => {
+    (january, eve) = (begin_january(), sign_up("eve"))
+    January { class, tia, ann, h2, .. } = january
+    (path, second) = ("{class.path}/plateau", start_january(tia))
+
+    // Closing another class opens only that one's ground, and only to its own members.
+    _ = close_class(tia, second)
+    expect conflict(tia.get(path)) == "class_open"
+      and conflict(ann.client.get(path)) == "class_open"
+    expect eve.get(path).status() == 404 and ann.client.get("{second.path}/plateau").status() == 404
+
+    _ = close_class(tia, class)
+    shown = ann.client.get(path)
+    plots = json.decode_strict<Debrief>(shown.body).plots
+    expect plots.map(each => each.plot) == grid.all_plots().map(plot => "{plot}")
+    expect shown.text_at("plots.17.plot") == "H2" and shown.json_at("plots.17.levels") == h2
+    expect 60
+      <= plots.sum(each => each.levels.count(level => level.alumina >= 42 and level.silica <= 5))
+      <= 120
+    expect eve.get(path).status() == 404
+
+    kill()
+    scenarios.start([])
+    expect ann.client.get(path).body == shown.body and tia.get(path).body == shown.body
+
+    other_h2 = tia.get("{second.path}/plateau").json_at("plots.17.levels")
+    expect Set.of([h2, other_h2, sample_h2(eve, start_game(eve))]).size == 3
   })
 }

@@ -5,33 +5,15 @@ import server/verbs { Verbs }
 import ./access
 import ./estimate { Sample }
 import ./grid { Plot, plot_count }
-import ./ground { Core, Percent }
 import ./map
 import ./survey { Borehole }
+import ./views { LevelGrade, by_level, shows }
 
 pub fn add_routes(edit router: http.Router<Text>) {
   router.write("POST /games/:id/boreholes", order_borehole)
   router.read("GET /games/:id/boreholes", list_boreholes)
   router.read("GET /games/:id/estimates", list_estimates)
   router.read("GET /games/:id/map", show_map)
-}
-
-data LevelGrade { level: Int, alumina: Percent, silica: Percent }
-
-spec fn shows(levels: [LevelGrade], core: Core) -> Bool {
-  levels.size == core.size and every at, shown in levels {
-    shown.level == at + 1 and shown.alumina == core[at].alumina and shown.silica == core[at].silica
-  }
-}
-
-fn by_level(core: Core) -> List<LevelGrade> {
-  claim shows(result, core)
-
-  List.filled_by(core.size, at => LevelGrade {
-    level: at + 1,
-    alumina: core[at].alumina,
-    silica: core[at].silica,
-  })
 }
 
 data BoreholeView { plot: Plot, drilled_on: Int, ready_on: Int, result: List<LevelGrade>? }

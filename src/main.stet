@@ -14,6 +14,7 @@ import ./access
 import ./accounts
 import ./briefing
 import ./classes
+import ./debrief
 import ./drilling
 import ./games
 import ./planning
@@ -33,8 +34,9 @@ claim never uses private_rows.read_as except [
   access.class_standings,
 ]
 
-// The real ground is used by the route that plays a week, which sends nothing but the report.
-claim never uses plateau.real_ground except [weeks.play]
+// The real ground is used by the route that plays a week, which sends nothing but the report, and
+// by a closed class's debrief.
+claim never uses plateau.real_ground except [weeks.play, debrief.show_plateau]
 
 fn add_routes(edit router: http.Router<Text>) {
   accounts.add_routes(edit router)
@@ -45,6 +47,7 @@ fn add_routes(edit router: http.Router<Text>) {
   weeks.add_routes(edit router)
   records.add_routes(edit router)
   classes.add_routes(edit router)
+  debrief.add_routes(edit router)
   router.health("/healthz", () => true)
 }
 

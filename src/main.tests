@@ -478,6 +478,9 @@ fn set_up_trainer(name: Str) -> Customer {
   class = start_class(customer.people[0], "{name}'s class", ["{name}'s trainee", "{name}'s spare"])
   trainee = sign_up("{name}-trainee")
   _ = take_seat(trainee, class.text_at("seats.0.code"))
+
+  closed = start_class(customer.people[0], "{name}'s last class", ["{name}'s graduate"])
+  _ = customer.people[0].post("/classes/{closed.text_at("id")}/close", "")
   Customer { ..customer, people: customer.people + [trainee] }
 }
 

@@ -18,6 +18,7 @@ pub table Refusal   | reason: Literal {
   already_restored  | "that plot has already been replanted"
   trucks_are_busy   | "the trucks can't move that many tons in one week"
   class_closed      | "that class has been closed"
+  class_open        | "the class has to be closed first"
   own_class         | "a trainer can't take a seat in their own class"
   seat_taken        | "that code has already been used"
   already_seated    | "you already have a seat in that class"

@@ -1,10 +1,28 @@
 // The parts of replies that several routes share. Stored types aren't sent as they are, so that a
 // field that's added to one doesn't reach players by accident.
 import json { Json }
-import ./ground { Grade, Hundredths }
+import ./ground { Core, Grade, Hundredths, Percent }
 import ./material { Material }
 import ./outcome { Land, Money, Outcome }
 import ./place { Place }
+
+pub data LevelGrade { level: Int, alumina: Percent, silica: Percent }
+
+pub spec fn shows(levels: [LevelGrade], core: Core) -> Bool {
+  levels.size == core.size and every at, shown in levels {
+    shown.level == at + 1 and shown.alumina == core[at].alumina and shown.silica == core[at].silica
+  }
+}
+
+pub fn by_level(core: Core) -> List<LevelGrade> {
+  claim shows(result, core)
+
+  List.filled_by(core.size, at => LevelGrade {
+    level: at + 1,
+    alumina: core[at].alumina,
+    silica: core[at].silica,
+  })
+}
 
 pub data Holding { place: Place, tons: Int, grade: Grade? }
 

@@ -1,4 +1,5 @@
-// The routes that play a week and report on it. No other module may use the real ground.
+// The routes that play a week and report on it. Only this module and the debrief may use the real
+// ground.
 import error
 import json { Json }
 import server/http { Request, Response, SignedIn }
