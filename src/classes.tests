@@ -1,6 +1,8 @@
 // Scenes with classes, on the real server.
 import json
-import server/scenarios { Reply, TestClient, anonymous, kill, served_routes, wait }
+import server/scenarios {
+  Reply, TestClient, anonymous, kill, served_routes, set_disk_fault, stored_rows, wait,
+}
 import ./grid
 import ./ground { Percent }
 import ./main {
@@ -364,5 +366,68 @@ test "a class's real ground is shown to its members once it's closed, and to nob
 
     other_h2 = tia.get("{second.path}/plateau").json_at("plots.17.levels")
     expect Set.of([h2, other_h2, sample_h2(eve, start_game(eve))]).size == 3
+  })
+}
+
+test "a trainee who deletes their account is withdrawn at once, and their code stays used" {
+  with_server(() => {
+    january = begin_january()
+    January { class, tia, ann, bob, .. } = january
+    january.play_on()
+
+    // With a slow disk, anything that's left for a second change would still be waiting.
+    set_disk_fault(:slow(1s))
+    expect bob.client.delete("/me").status() == 204
+    seen = tia.get(class.path)
+    expect tia.get(bob.game).status() == 404
+    expect row(seen, "name") == "Ann Cam Bob Dan Fay" and row(seen, "rank") == "1 2 null null null"
+    expect seen.json_at("seats.2").replace(class.codes[1], "CODE")
+      == `{"name":"Bob","code":"CODE","status":"withdrawn","game":null,"weeks_played":null,"profit":null,"ships_on_grade":null,"open_plots":null,"restored_plots":null,"rank":null}`
+
+    set_disk_fault(:ok)
+    namesake = sign_up("bob")
+    expect conflict(take_seat(namesake, class.codes[1])) == "seat_taken"
+    expect namesake.get(class.path).status() == 404
+
+    _ = close_class(tia, class)
+    debriefed = ann.client.get(class.path)
+    expect row(debriefed, "name") == row(seen, "name")
+      and row(debriefed, "rank") == row(seen, "rank")
+  })
+}
+
+test "deleting a class or its trainer ends its codes at once, and frees its games" {
+  with_server(() => {
+    (january, eve) = (begin_january(), sign_up("eve"))
+    January { class, tia, ann, dan, h2, .. } = january
+    dan.play_weeks(1, 3)
+    if each(false, true) { _ = close_class(tia, class) }
+
+    set_disk_fault(:slow(1s))
+    is_leaving = each(false, true)
+    expect tia.delete(if is_leaving { "/me" } else { class.path }).status() == 204
+    expect dan.client.get(dan.game).json_at("class") == "null"
+    expect tia.get(dan.game).status() == if is_leaving { 401 } else { 404 }
+    expect take_seat(eve, class.codes[each(0, 4)]).status() == 404
+    expect ann.client.get("/classes").body == `{"classes":[]}`
+    expect ann.client.get(class.path).status() == 404
+    expect ann.client.get("{class.path}/plateau").status() == 404
+
+    set_disk_fault(:ok)
+    kill()
+    scenarios.start([])
+    expect sample_h2(dan.client, dan.game, week: 4) == h2
+    expect dan.client.delete(dan.game).status() == 204
+  })
+}
+
+test "nothing of a class is kept once all of its members have left" {
+  with_server(() => {
+    January { tia, ann, bob, cam, dan, .. } = begin_january()
+    for person in [tia, ann.client, bob.client, cam.client, dan.client] {
+      expect person.with_header("idempotency-key", "k").delete("/me").status() == 204
+    }
+
+    expect stored_rows("classes").is_empty() and stored_rows("games").is_empty()
   })
 }

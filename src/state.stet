@@ -62,8 +62,7 @@ pub proof fn new_state_is_valid() { claim State {}.is_valid() }
 
 pub const database = saved_state.Database<State>.new()
 
-// Deletes a removed member's games, and the classes that they train. The library calls it as that
-// member.
+// Deletes a removed member's games, and the classes that they train. It runs as that member.
 pub fn State.remove_member(edit self, edit tx: Tx, _member_id: Str) {
   State { games: _, classes: _ } = self  // A new table won't compile until it's listed here.
   _ = @games.remove_range(:under(tx.user_id))
