@@ -1,5 +1,7 @@
 // Scenes with classes, on the real server.
 import json
+import tasks
+import server/two_worlds
 import server/scenarios {
   Reply, TestClient, anonymous, kill, served_routes, set_disk_fault, stored_rows, wait,
 }
@@ -429,5 +431,94 @@ test "nothing of a class is kept once all of its members have left" {
     }
 
     expect stored_rows("classes").is_empty() and stored_rows("games").is_empty()
+  })
+}
+
+fn game_count(player: TestClient) -> Int { player.get("/games").int_at("games.size") }
+
+test "when requests race, a code starts one game and a player gets one seat" {
+  with_server(() => {
+    (tia, ann, bob) = (sign_up("tia"), sign_up("ann"), sign_up("bob"))
+    class = start_january(tia)
+    tries = [(ann, 0), (ann, 0), (bob, 0), (ann, 1), (bob, 1)]
+    replies = simulate(only: [], () => tasks.map_index(tries.size, at => {
+      take_seat(tries[at].0, class.codes[tries[at].1])
+    }))
+
+    expect replies.map(reply => reply.status()).sorted() == [201, 201, 409, 409, 409]
+    expect game_count(ann) == 1 and game_count(bob) == 1
+    expect Set.of(column(tia.get(class.path), "game")[..2])
+      == Set.of(replies.filter(reply => reply.status() == 201).map(reply => reply.json_at("id")))
+  })
+}
+
+test "when closing races with play and with a new seat, nothing changes after its reply" {
+  with_server(() => {
+    (tia, eve) = (sign_up("tia"), sign_up("eve"))
+    class = start_january(tia)
+    ann = enroll("ann", class.codes[0])
+    replies = simulate(only: [], () => tasks.map_index(3, at => match at {
+      0 => play(ann.client, ann.game, 1)
+      1 => take_seat(eve, class.codes[1])
+      else => close_class(tia, class)
+    }))
+
+    expect tia.get(class.path).body == replies[2].body
+    expect replies[2].int_at("seats.0.weeks_played")
+      == if replies[0].status() == 200 { 1 } else { 0 }
+    expect game_count(eve) == if replies[1].status() == 201 { 1 } else { 0 }
+  })
+}
+
+// This runs with a crash, a power loss, a full disk or a failed sync at each step in turn.
+test "whatever fails, a code is used just if its game was started" {
+  with_server(() => {
+    (tia, ann, eve) = (sign_up("tia"), sign_up("ann"), sign_up("eve"))
+    class = start_january(tia)
+    reply = simulate(() => take_seat(ann, class.codes[0]))
+    was_seated = game_count(ann) == 1
+    if reply.end is :status(201) { expect was_seated }
+
+    expect tia.get(class.path).text_at("seats.0.status")
+      == if was_seated { "playing" } else { "empty" }
+    expect take_seat(eve, class.codes[0]).status() == if was_seated { 409 } else { 201 }
+    expect game_count(ann) + game_count(eve) == 1
+  })
+}
+
+test "a class is started, and a seat taken, once for each idempotency key" {
+  with_server(() => {
+    tia = sign_up("tia").with_header("idempotency-key", "k")
+    ann = sign_up("ann").with_header("idempotency-key", "k")
+    class = start_january(tia)
+    seated = take_seat(ann, class.codes[0])
+
+    kill()
+    scenarios.start([])
+    expect start_january(tia) == class and take_seat(ann, class.codes[0]).body == seated.body
+    expect tia.get("/classes").int_at("classes.size") == 1 and game_count(ann) == 1
+  })
+}
+
+fn Trainee.explore(self, plot: Str) -> Reply {
+  _ = drill(@client, @game, plot)
+  _ = schedule(@client, @game, [(1, strip_c6.replace("C6", plot))])
+  play(@client, @game, 1)
+}
+
+// In two worlds, Ann drills and digs at different plots. Then Bob and a guest try every route in
+// both.
+test "a classmate can't tell what Ann has found" {
+  set_time_limit(5m)
+  two_worlds.run(with_server, worlds => {
+    class = start_january(sign_up("tia"))
+    (ann, bob) = (enroll("ann", class.codes[0]), enroll("bob", class.codes[1]))
+    _ = sample_h2(bob.client, bob.game)
+    _ = worlds.secretly_either(
+      owner: ann.client,
+      outsiders: [bob.client, anonymous()],
+      () => ann.explore("C6"),
+      () => ann.explore("H7"),
+    )
   })
 }
