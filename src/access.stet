@@ -79,8 +79,24 @@ pub spec fn is_playable(stored: Private<Game>) -> Bool {
   if stored.read(private_rows.read_as(stored.owner)) is some(saved) { saved.is_playable() }
 }
 
+spec fn is_saved_as(state: State, taker: Taker, shown: Game) -> Bool {
+  state.games.row((taker.player, taker.game))?.read(private_rows.read_as(taker.player))
+      is some(saved)
+    and identical(shown, saved)
+}
+
 // Returns none unless the game is in a class that the viewer trains.
 pub fn trainees_game(state: State, viewer: Viewer, id: Str) -> Game? {
+  claim if result is some(shown) {
+    any class_id: Text {
+      state.classes.row(class_id) is some(trained)
+        and trained.trainer == viewer.reader.owner
+        and any seat in trained.seats {
+          seat.taker is some(taker) and taker.game == id and is_saved_as(state, taker, shown)
+        }
+    }
+  }
+
   found = try state.class_of(id)
   if found.trainer != viewer.player() { return none }
   seated_game(state, try found.seats.first_where(seat => seat.taker?.game == id))
@@ -88,12 +104,25 @@ pub fn trainees_game(state: State, viewer: Viewer, id: Str) -> Game? {
 
 // Returns none if the seat is empty, or its taker's account is gone. This doesn't ask who wants it.
 fn seated_game(state: State, seat: Seat) -> Game? {
+  claim if result is some(shown) {
+    seat.taker is some(taker) and is_saved_as(state, taker, shown)
+  }
+
   taker = try seat.taker
   stored = try state.games.get((taker.player, taker.game))
   stored.read(private_rows.read_as(taker.player))
 }
 
 fn visible_game(state: State, viewer: Viewer, id: Str) -> Game {
+  spec own = state.games.row((viewer.reader.owner, id))?.read(viewer.reader)
+  claim if trainees_game(state, viewer, id) is some(followed) {
+    succeeds and identical(result, followed)
+  } else if own is some(saved) {
+    succeeds and identical(result, saved)
+  } else {
+    fails
+  }
+
   trainees_game(state, viewer, id) else game(state, viewer, id)
 }
 
@@ -153,6 +182,12 @@ pub fn class(state: State, viewer: Viewer, id: Str) -> Class {
 
 // This reads every game in the class, and returns just what the viewer may be shown of them.
 pub fn class_standings(state: State, viewer: Viewer, id: Str) -> List<Standing> {
+  claim if succeeds {
+    state.classes.row(id) is some(saved)
+      and saved.has_member(viewer.reader.owner)
+      and standings.keeps_secrets(result, viewer.reader.owner, saved)
+  }
+
   found = class(state, viewer, id)
   scores = found.seats.map(seat => seated_game(state, seat).map(standings.score_of))
   standings.shown_to(viewer.player(), found, scores)
@@ -166,8 +201,12 @@ pub fn trained_class(state: State, viewer: Viewer, id: Str) -> Class {
 
 // Uses up a code, and adds the game that it starts. Whoever has a code may use it.
 pub fn take_seat(edit state: State, viewer: Viewer, code: Str, id: Str, now: Moment) -> Game {
+  // The seat that's taken is the one with that code.
+  claim before Class.take_seat(joined, at, _) { joined.seats[at].code == code }
+
   (class_id, found) = error.found(state.classes.find(it => it.code, code))
   at = found.seats.find_where(seat => seat.code == code) else panic("the index has that code")
+  spec unjoined = found
   var joined = found
   joined.take_seat(at, Taker { player: viewer.player(), game: id }) catch refusal {
     fail refusal.conflict()
@@ -176,5 +215,8 @@ pub fn take_seat(edit state: State, viewer: Viewer, code: Str, id: Str, now: Mom
   started = Game(now, joined.plateau)
   add(edit state, viewer, id, started)
   state.classes.put(class_id, joined)
+  prove (old state).classes.row(class_id) is some(was) and identical(was, unjoined)
+  prove not (old state).games.has(viewer.key(id))
+  prove is_on_plateau(state, viewer, id, unjoined.plateau)
   started
 }

@@ -22,6 +22,16 @@ pub type Class {
   pub readonly seats: List<Seat>,  // in the trainer's order
   pub readonly is_closed: Bool,
 }
+  // The trainer has no seat, and nobody has two.
+  // allow(slow-guard): a class has at most 40 seats
+  claim every at, seat in @seats {
+    if seat.taker is some(taker) {
+      taker.player != @trainer
+        and every other in 0..at { not @seats[other].is_taken_by(taker.player) }
+    }
+  }
+
+  claim every method { @continues(old self) }
 
 pub Class is store.Row
 
@@ -33,6 +43,8 @@ pub fn Class.new(
   take plateau: Plateau,
   trainees: [(Name, Text)],
 ) -> Class {
+  claim every seat in result.seats { seat.taker is none }
+
   seats = trainees.map(((trainee, code)) => Seat { name: trainee, code, taker: none })
   Class { trainer, started: now, name, plateau, seats, is_closed: false }
 }
@@ -43,6 +55,14 @@ pub fn Class.has_member(self, person: Str) -> Bool { @trainer == person or @has_
 
 pub fn Class.take_seat(edit self, at: Int, take taker: Taker) {
   require 0 <= at < @seats.size
+  claim succeeds
+    == (not (old @is_closed)
+      and (old @seats)[at].taker is none
+      and not (old self).has_member(taker.player))
+  claim identical(self, Class { ..old self, seats: @seats }) and @seats.size == (old @seats).size
+  claim every other, seat in @seats {
+    seat.taker == if succeeds and other == at { some(taker) } else { (old @seats)[other].taker }
+  }
 
   if @is_closed { fail Refusal.class_closed }
   if @trainer == taker.player { fail Refusal.own_class }

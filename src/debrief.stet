@@ -18,6 +18,11 @@ data RealPlot { plot: Plot, levels: List<LevelGrade> }
 data PlateauView is Json { plots: List<RealPlot> }
 
 fn plateau_view(real: Ground) -> PlateauView {
+  claim result.plots.size == grid.plot_count
+  claim every index, shown in result.plots {
+    shown.plot.index == index and views.shows(shown.levels, real.core(shown.plot))
+  }
+
   PlateauView {
     plots: grid.all_plots().map(plot => RealPlot { plot, levels: views.by_level(real.core(plot)) }),
   }
@@ -30,6 +35,10 @@ fn show_plateau(caller: SignedIn<Text>, id: Str) -> PlateauView {
       and class.has_member(caller.id)
       and class.is_closed
       and opened == class.plateau
+  }
+
+  claim if succeeds {
+    last plateau.real_ground(_) returned real and result == plateau_view(real)
   }
 
   class = access.class(database.state(), access.viewer_for(caller), id)

@@ -21,8 +21,18 @@ fn Score.is_final(self) -> Bool { @weeks_played == season_weeks }
 
 // Ties share a rank, as in 1, 1, 3.
 fn rank_among(scores: [Score?], own: Score) -> Int? {
+  claim (result is not none) == (own.weeks_played == 12)
+
   if not own.is_final() { return none }
   1 + scores.count(each => each is some(other) and other.is_final() and other.profit > own.profit)
+}
+
+// Among finished games, more profit always means a better rank, and equal profit an equal one.
+pub proof fn ranks_follow_profit(scores: [Score?], one: Score, other: Score) {
+  require scores.has(one) and scores.has(other)
+  claim if rank_among(scores, one) is some(first) and rank_among(scores, other) is some(second) {
+    (first < second) == (one.profit > other.profit)
+  }
 }
 
 pub type Status = empty | playing | finished | withdrawn
@@ -50,9 +60,28 @@ pub data Standing {
 
 pub Standing is Json { writes_null = true }
 
+// A trainee is shown no code and nobody else's game id. Until the class closes, they're shown no
+// seat but their own, and no rank.
+pub spec fn keeps_secrets(shown: [Standing], person: Str, class: Class) -> Bool {
+  person == class.trainer or every standing in shown {
+    standing.code is none
+      and (class.is_closed or standing.rank is none)
+      and ((class.is_closed and standing.game is none) or any seat in class.seats {
+        seat.taker is some(taker)
+          and taker.player == person
+          and standing.name == seat.name
+          and (standing.game is none or standing.game == taker.game)
+      })
+  }
+}
+
 // `scores` has one for each seat, which is none if it has no game.
 pub fn shown_to(person: Str, class: Class, scores: [Score?]) -> List<Standing> {
   require scores.size == class.seats.size
+  claim keeps_secrets(result, person, class)
+
+  // Otherwise every seat is shown.
+  claim if person == class.trainer or class.is_closed { result.size == class.seats.size }
 
   is_trainer = person == class.trainer
   sees_all = is_trainer or class.is_closed

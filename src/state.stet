@@ -19,6 +19,10 @@ pub data ClassIndexes {
 
 pub ClassIndexes is store.Indexes<Text, Class> {
   fn add_keys(edit self, _id: Text, class: Class) {
+    claim every person: Text {
+      @trainer.has(person) == ((old @trainer).has(person) or person == class.trainer)
+    }
+
     @trainer.add(class.trainer)
     @member.add(class.trainer)
     for seat in class.seats {
