@@ -1,5 +1,5 @@
-// Plays the built server: one season that's won outright, and one that's as large as the limits
-// allow. Both have to be there after a kill.
+// Plays the built server: one season that's won outright, and a season and a class that are as
+// large as the limits allow. All have to be there after a kill.
 //
 // This starts in an empty folder, with the program's path in PROGRAM and its address in URL.
 import exec
@@ -34,6 +34,13 @@ data Holding { place: Text, tons: Int }
 data Mine is Json { plots: List<Pit>, places: List<Holding> }
 data Ledger is Json { moves: List<Haul> }
 data Estimates is Json { samples: Int }
+
+data NewClass is Json { name: Text, trainees: List<Text> }
+data Code is Json { code: Text }
+data Seat { code: Text, game: Text?, rank: Int? }
+data Class is Json { id: Text, seats: List<Seat> }
+data RealPlot { plot: Text }
+data Plateau is Json { plots: List<RealPlot> }
 
 // A solution, which spoils the game: each plot to mine, and how many blocks of waste lie on its
 // three of ore.
@@ -159,8 +166,7 @@ fn check_won(api: web.Client, game: Str) {
 }
 
 // Every plot is drilled and stripped, and every week has 100 orders.
-fn fill_a_season(api: web.Client) -> Text {
-  game = new_game(api)
+fn fill_a_season(api: web.Client, game: Str) {
   var weeks = List.filled_by(12, at => Plan { week: at + 1, orders: [] })
   weeks[0].orders.push(:dig(Dig { plot: "A1", level: 0, to: "stockpile:1" }))
   for row in 1..=8 {
@@ -185,8 +191,6 @@ fn fill_a_season(api: web.Client) -> Text {
       _ = api.request("/games/{game}/{part}", web.Request {})
     }
   }
-
-  game
 }
 
 fn check_filled(api: web.Client, game: Str) {
@@ -200,20 +204,53 @@ fn check_filled(api: web.Client, game: Str) {
   )
 }
 
-fn main() {
+fn join(name: Str) -> web.Client {
   url = settings.url("URL") else panic("URL isn't set")
-  var api = web.Client { site: web.site(url) }, server = start()
-  login = Login { name: "ann", password: "a long password" }
+  var api = web.Client { site: web.site(url) }
+  login = Login { name, password: "a long password" }
   token = api.post_json<Joined>("/join", json.encode(login)).token
   api.auth = web.bearer_from_secret(copy token, url)
+  api
+}
 
-  (won, filled) = (win_a_season(api), fill_a_season(api))
+// Starts 20 classes, with 40 of the longest names. In the last, every trainee fills a season, and
+// then it's closed.
+fn fill_a_class(trainer: web.Client) -> Text {
+  trainees = List.filled_by(40, at => "⛏".repeat(38) + at.zero_pad(2))
+  body = json.encode(NewClass { name: "⛏".repeat(40), trainees })
+  class = List.filled_by(20, _ => trainer.post_json<Class>("/classes", body))[19]
+  for at, seat in class.seats {
+    api = join("trainee{at}")
+    fill_a_season(api, api.post_json<Game>("/seats", json.encode(Code { code: seat.code })).id)
+  }
+
+  trainer.post_json<Class>("/classes/{class.id}/close", `{}`).id
+}
+
+fn check_class(trainer: web.Client, class: Str) {
+  seats = trainer.get_json<Class>("/classes/{class}").seats
+  ensure(seats.count(seat => seat.rank == 1) == 40, "the same orders earn the same profit")
+  for seat in seats {
+    check_filled(trainer, seat.game else panic("every seat has a game"))
+  }
+
+  plots = trainer.get_json<Plateau>("/classes/{class}/plateau").plots
+  ensure(plots.size == 80, "the debrief has every plot")
+}
+
+fn main() {
+  var server = start()
+  api = join("ann")
+  (won, filled) = (win_a_season(api), new_game(api))
+  fill_a_season(api, filled)
   for _ in 2..100 { _ = new_game(api) }
+  class = fill_a_class(api)
 
   _ = exec.stop(server, :kill, 0s)
   server = start()
   check_won(api, won)
   check_filled(api, filled)
+  check_class(api, class)
   ensure(api.get_json<Games>("/games").games.size == 100, "every game is kept")
 
   // On Windows, :term is a kill.
