@@ -215,6 +215,8 @@ pub fn take_seat(edit state: State, viewer: Viewer, code: Str, id: Str, now: Mom
   started = Game(now, joined.plateau)
   add(edit state, viewer, id, started)
   state.classes.put(class_id, joined)
+
+  // These are the steps that the rule on a seat's game needs, in state.stet.
   prove (old state).classes.row(class_id) is some(was) and identical(was, unjoined)
   prove not (old state).games.has(viewer.key(id))
   prove is_on_plateau(state, viewer, id, unjoined.plateau)

@@ -49,9 +49,15 @@ pub fn Class.new(
   Class { trainer, started: now, name, plateau, seats, is_closed: false }
 }
 
-pub fn Class.has_trainee(self, person: Str) -> Bool { @seats.any(seat => seat.is_taken_by(person)) }
+fn Class.has_trainee(self, person: Str) -> Bool { @seats.any(seat => seat.is_taken_by(person)) }
 
-pub fn Class.has_member(self, person: Str) -> Bool { @trainer == person or @has_trainee(person) }
+pub fn Class.has_member(self, person: Str) -> Bool {
+  claim result
+    == (person == @trainer
+      or any seat in @seats { seat.taker is some(taker) and taker.player == person })
+
+  @trainer == person or @has_trainee(person)
+}
 
 pub fn Class.take_seat(edit self, at: Int, take taker: Taker) {
   require 0 <= at < @seats.size
