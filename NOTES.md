@@ -5,12 +5,12 @@ These are the readings of the ticket on classes that were chosen, for the owner 
 
 - **Can one person hold two seats?** Yes, with two accounts and two codes, since an account isn't tied to a person. A trainer, or a trainee who's been given a spare code, could drill in one game and play the other. The trainer sees that the seat is taken, and all of its boreholes. The alternative is for a seat to name its account.
 - **Are a closed class's standings frozen?** No. A trainee who then deletes their account becomes `withdrawn`, and those below move up.
-- **Does "ore enough" allow for the trucks?** No. A class's plateau has 360,000 tons that blend to every ship's grade. It isn't checked that they can be uncovered in time, or at what profit, so compare profits only within a class.
+- **Does "ore enough" allow for the trucks?** No. A class's plateau has 360,000 tons that blend to every ship's grade. The server doesn't check that they can be uncovered in time, or at what profit, so compare profits only within a class.
 
 ## Rules that must always hold
 1. No block is dug before everything above it is removed, and none is dug twice.
 2. Every ton goes to a recorded place. Nothing is made or lost, whether tons, alumina or silica.
-3. My estimates draw only on my own samples. Until my class closes, I learn its ground only from my own boreholes that are due and my own digging: not from classmates, other games, ids or codes. A practice game shows nothing more than that either.
+3. My estimates draw only on my own samples. Until my class closes, I learn its ground only from my own boreholes that are due and my own digging: not from classmates, other games, ids or codes. The same goes for the ground in a practice game.
 4. Land counts as restored only when it's backfilled and its own saved topsoil is on top.
 5. I'm paid for a ship's cargo if it meets the required grade, and only then.
 6. Everyone in a class plays the same plateau, and every practice game is on the practice plateau. A game's plateau never changes, even when its class is deleted.
@@ -18,7 +18,7 @@ These are the readings of the ticket on classes that were chosen, for the owner 
 8. A schedule that was accepted can always be played, unless the game's class is closed.
 9. Only I can change my game, and only I and its class's trainer can look inside it.
 10. A code starts one game at most, ever, even if requests race or the server crashes.
-11. Closing a class is final, and its games stay as they are for as long as it exists.
+11. Closing a class is final, and none of its games can be played on for as long as it exists.
 
 ## Other rules that a player would notice
 - A plot is drilled at most once, and a borehole can't be canceled. One whose result would come after the rains is refused.

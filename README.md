@@ -1,6 +1,6 @@
 # Drill, Dig and Replant
 
-A mine planning game, served as a JSON API. Every trainee gets the same invented bauxite plateau and twelve weeks before the rains. They drill to find the ore, then dig and blend it to fill five ships, and return the land to farming. The score is the profit.
+A mine planning game, served as a JSON API. A player gets an invented bauxite plateau and twelve weeks before the rains. They drill to find the ore, then dig and blend it to fill five ships, and return the land to farming. The score is the profit. Practice games all share one plateau, and a trainer can run a class on a new one.
 
     stet build
     tmp/main
@@ -65,16 +65,37 @@ api -X POST $G/weeks/3/play | jq .outcome
 | 4 | 9 | 80,000 | 48 | 2.8 | $28 |
 | 5 | 11 | 100,000 | 49 | 2.5 | $30 |
 
-It's possible to fill every ship, restore every plot and make over $4 million.
+On the practice plateau, it's possible to fill every ship, restore every plot and make over $4 million.
+
+## Classes
+Any player can train up to 20 classes, of 1 to 40 trainees with different names. Every name has 1 to 40 characters.
+
+```sh
+api $U/classes --json '{"name": "January", "trainees": ["Ann", "Bob"]}' | jq '.seats[] | {name, code}'
+api $U/seats --json '{"code": "…"}'   # as Ann, with her code
+```
+
+**Its plateau** is invented when it starts. That has three lenses in new places, 60 to 120 blocks with alumina at least 42 and silica at most 5, and ore enough to blend all five cargoes at grade.
+
+**A code** starts one game on that plateau, ever, and the game's summary has the `class`. An unknown code gets 404. Otherwise a refusal is the first of `class_closed`, `own_class`, `seat_taken` and `already_seated`, and doesn't use the code up. A class's game can't be deleted (`in_a_class`), except with its player's account.
+
+**The trainer** can `GET` anything under the path of a class's game, and sees every seat. A seat is `empty`, `playing`, `finished` or `withdrawn`, which means that its account was deleted. It has its `game`, `weeks_played`, `profit`, `ships_on_grade`, `open_plots`, `restored_plots` and `rank`, which are null without a game. Finished games come first, ranked by profit, and ties share a rank. The rest are in the trainer's order.
+
+**A trainee** sees no code, and no game id but their own. Until the class closes, they see only their own seat, with no rank. They get 403 if they try to close or delete the class, and outsiders get 404.
+
+**Closing** is final. Drilling, scheduling and playing then get `class_closed`, and the trainer and the trainees can see the real ground. Until then, asking for it gets `class_open`.
+
+**Deleting** the class, or its trainer's account, ends its codes and the trainer's access. Each game stays its player's, on the same plateau, and can be played on or deleted.
 
 ## Routes
 | Route | What it does |
 |-|-|
 | `POST /join`, `POST /login` | Take a `name` and a `password`, and return a bearer `token` |
-| `POST /logout`, `DELETE /me` | End the session, or delete the account and its games |
+| `POST /logout`, `DELETE /me` | End the session, or delete the account with its games and the classes that it trains |
 | `GET /briefing` | The plateau's size, the trucks' load, the prices and the ships. It needs no token, and nor does `GET /healthz` |
-| `POST /games`, `GET /games` | Start a game, or list yours. You may have 100 |
-| `GET`, `DELETE /games/:id` | Its next week, its profit and its land, or delete it |
+| `POST /games`, `GET /games` | Start a practice game, or list all of yours. You may have 100 |
+| `POST /seats` | Start a game in a class, with a `code` |
+| `GET`, `DELETE /games/:id` | Its class, its next week, its profit and its land, or delete it |
 | `POST`, `GET /games/:id/boreholes` | Order one at a `plot`, or list them with their results |
 | `GET /games/:id/estimates` | Every block's estimated grade |
 | `GET /games/:id/map` | The estimated ore, the boreholes and the pits, as text |
@@ -83,10 +104,14 @@ It's possible to fill every ship, restore every plot and make over $4 million.
 | `GET /games/:id/weeks/:week` | That report again |
 | `GET /games/:id/mine` | The pits, and what each place holds |
 | `GET /games/:id/ledger` | Every move that's been made |
+| `POST /classes`, `GET /classes` | Start a class with a `name` and `trainees`, or list those that you train or sit in, oldest first |
+| `GET`, `DELETE /classes/:id` | Its seats and standings, or delete it |
+| `POST /classes/:id/close` | Close it |
+| `GET /classes/:id/plateau` | Every block's real grade, once it's closed |
 
 Whatever the rules refuse gets 409 and changes nothing, as in `{"error":"block_is_buried","message":"week 2, order 1: something is still on top of that block"}`.
 
-To retry a write to a game safely, send it with an `idempotency-key` header. For a day, a repeat under that key isn't done again, and gets the first reply. If that reply was over 2,000 bytes, as most schedules are, the repeat gets 409 `already_done`. That means that the write was saved, so `GET` the schedule or the report.
+To retry a write to a game or a class safely, send it with an `idempotency-key` header. For a day, a repeat under that key isn't done again, and gets the first reply. If that reply was over 2,000 bytes, as most schedules and larger classes are, the repeat gets 409 `already_done`. That means that the write was saved, so `GET` the schedule, the report or the class.
 
 ## What's proved, and what's tested
 These are proved for every call that doesn't panic. The proofs trust the store, the sign-in and the library that turns a reply into JSON. That a route passes a request on to the game as it was sent, and saves the game that comes back, is only tested.
@@ -94,7 +119,7 @@ These are proved for every call that doesn't panic. The proofs trust the store, 
 **Digging and tons**
 - Each plot's blocks leave the ground from the top down, once each, and never from under backfill or replanted soil.
 - Each place holds the tons, alumina and silica that the ledger sent there, less what it took away. All places together hold what the ledger says was dug.
-- Playing a week adds one ledger entry for each of its orders, and no others. A dug block is entered and reported with the place that it went to and the plateau's real grade, and a haul takes its fair share of a heap's alumina and silica, to within 100 grams of each.
+- Playing a week adds one ledger entry for each of its orders, and no others. A dug block is entered and reported with the place that it went to and its real grade on that game's plateau, and a haul takes its fair share of a heap's alumina and silica, to within 100 grams of each.
 
 **The schedule**
 - A change is accepted just when it leaves past weeks alone, and every order in the rest of the season is allowed by the rules above, which src/playable.stet states without any grade.
@@ -113,15 +138,26 @@ These are proved for every call that doesn't panic. The proofs trust the store, 
 
 **Games**
 - Only the next week can be played, and playing it adds one report.
-- No write changes a game's reports, ledger entries, boreholes or results, or adds an entry or a borehole to a week that's over. Deleting the whole game is allowed.
-- A saved game can only be read for its own player, and a write can only change the caller's games.
+- No write changes a game's plateau, reports, ledger entries, boreholes or results, or adds an entry or a borehole to a week that's over. Deleting the whole game is allowed.
+- A saved game can only be read for its own player, for the trainer of a class in which it has a seat, or for the standings of a class that the caller belongs to. A write can only change the caller's games.
 
-The compiler checks that only the route that plays a week can use the real plateau. The rules on a game's past and on whose games a write changes are also checked at run time, on every write. The limit of 100 games is only checked there.
+**Classes**
+- A seat is only ever taken along with a new game of the caller's, on the class's plateau. It's the seat whose code was sent, and no write frees it or gives it to anyone else.
+- A class's trainer, plateau and codes never change. The trainer has no seat in it, and nobody has two.
+- Only its trainer starts, closes or deletes a class. A closed class never reopens or gains a trainee.
+- No write edits a game while its class is closed. Finding a game's class, or a code's, is only tested.
+- The standings give a trainee no code, and nobody else's game id. While the class is open, they give no rank, and no seat under another's name. That a seat's figures are those of its own game is only tested.
+- The debrief shows just the ground of a closed class that the caller belongs to.
+- Of two finished games, the one with more profit has the better rank, and equal profits have the same. No other game has one. Putting those ranks on the seats, and the seats in order, is only tested.
+
+The compiler checks that only the route that plays a week and the debrief can look inside a real plateau. The rules on a game's past, on whose games a write changes and on how a class changes are also checked at run time, on every write. The limits of 100 games and 20 classes are only checked there, and so is the rule that a new game on an invented plateau has a seat. Each invented plateau's ore is checked before it's used.
 
 The rest is only tested:
 - That the numbers in the code are the ones on this page, including each ship's week, size, grade and price.
 - The costs of drilling, digging and hauling, the profit, the rig's days and the forecasts. These are compared with a plain model over random seasons, along with every place's grade, the ledger and each ship's pay. Some seasons revise any week under the later ones.
-- That the plateau doesn't change, and that a season can be won.
-- The rest of each reply, such as the list of games, the boreholes, the ledger and what each place holds, and that no reply tells another player anything.
+- That the practice plateau doesn't change, that a season on it can be won, and that a game from before there were classes still opens and plays.
+- That the check of a plateau's ore is right, where its lenses go, and that plateaus and codes differ. Both come from the system's random numbers.
+- The order of a seat's refusals, that a class's game can't be deleted, and what deleting a class or an account leaves.
+- The rest of each reply, such as the list of games, the boreholes, the ledger and what each place holds, and that no reply tells a classmate in an open class, or any other player, anything of a game.
 - That a write stores little beside its game, and that its repeat isn't done again.
-- Requests that race, and crashes and disk failures while a week is played.
+- Requests that race, and crashes and disk failures while a week is played or a seat is taken.
