@@ -1,11 +1,7 @@
 # Notes
 
 ## Open questions
-These are the readings of the ticket on classes that were chosen, for the owner to confirm.
-
-- **Can one person hold two seats?** Yes, with two accounts and two codes, since an account isn't tied to a person. A trainer, or a trainee who's been given a spare code, could drill in one game and play the other. The trainer sees that the seat is taken, and all of its boreholes. The alternative is for a seat to name its account.
-- **Are a closed class's standings frozen?** No. A trainee who then deletes their account becomes `withdrawn`, and those below move up.
-- **Does "ore enough" allow for the trucks?** No. A class's plateau has 360,000 tons that blend to every ship's grade. The server doesn't check that they can be uncovered in time, or at what profit, so compare profits only within a class.
+None.
 
 ## Rules that must always hold
 1. No block is dug before everything above it is removed, and none is dug twice.
@@ -14,14 +10,18 @@ These are the readings of the ticket on classes that were chosen, for the owner 
 4. Land counts as restored only when it's backfilled and its own saved topsoil is on top.
 5. I'm paid for a ship's cargo if it meets the required grade, and only then.
 6. Everyone in a class plays the same plateau, and every practice game is on the practice plateau. A game's plateau never changes, even when its class is deleted.
-7. A week is played once, and my game's past never changes: not its reports, its ledger, its boreholes or their results.
+7. A week is played once, and my game's past never changes: not its reports, its ledger, the boreholes that have been drilled or their results.
 8. A schedule that was accepted can always be played, unless the game's class is closed.
 9. Only I can change my game, and only I and its class's trainer can look inside it.
 10. A code starts one game at most, ever, even if requests race or the server crashes.
 11. Closing a class is final, and none of its games can be played on for as long as it exists.
+12. A canceled borehole is never charged for, and never gives a result.
+13. The rig drills at most one hole a day, in the order that I asked, and each result takes three days.
 
 ## Other rules that a player would notice
-- A plot is drilled at most once, and a borehole can't be canceled. One whose result would come after the rains is refused.
+- A plot is drilled at most once. A borehole whose result would come after the rains is refused.
+- A borehole can be canceled until the week of its day is played. From then on it's too late, even if its result is still at the laboratory, since that week's report has charged for it (rules 7 and 12).
+- Canceling moves each later borehole up a day, and its result and its cost move with it. The plot can be ordered again, for the rig's next free day.
 - Boreholes and estimates describe the ground as it was before any digging.
 - A report's estimates are those from the start of its week.
 - All topsoil is 15% alumina and 40% silica. Once it's saved, it can only be replanted.
@@ -40,5 +40,8 @@ These are the readings of the ticket on classes that were chosen, for the owner 
 - A game needn't outlast a change to the rules. If a later build makes an order's rule stricter, a saved schedule that breaks it gets 500 when it's forecast or played, until its player replaces that week.
 - A class's names are kept and compared as they were sent, so "Ann" and "ann" are different. Their length is in Unicode characters.
 - The limit of 20 classes counts closed ones, but not deleted ones.
-- A seat's own refusals come before the limit of 100 games. In a closed class's game, `class_closed` comes before any refusal by the rules of play.
+- A seat's own refusals come before the limit of 100 games. In a closed class's game, `class_closed` comes before any refusal by the rules of play, and before the 404 for a plot with no borehole. A path that names no plot at all, such as K1, always gets 404.
 - A class's lenses have the sizes and ores of the practice plateau's. They don't overlap, and each one's center is at least a plot away from all three of the practice plateau's.
+- One person can hold two seats in a class, with two accounts and two codes. The trainer sees that each seat is taken, and all of its boreholes.
+- A closed class's standings aren't frozen. A trainee who then deletes their account becomes `withdrawn`, and those below move up.
+- A class's plateau has 360,000 tons that blend to every ship's grade. The server doesn't check that the trucks can uncover them in time, or at what profit, so compare profits only within a class.
