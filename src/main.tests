@@ -106,7 +106,7 @@ test "estimates draw only on the results that have come back to that game" with 
 // Ann drills in only one of two worlds. Then Bo and a guest try every route in both.
 //
 // Her extra write makes the store's file grow at a different step, which takes a millisecond, and a
-// new member's id shows the time. So joining is left out here.
+// new member's id shows the time. So joining is left to the next test.
 test "nobody else can tell what Ann has drilled" with scenarios {
   set_time_limit(5m)
   two_worlds.run(
@@ -119,6 +119,22 @@ test "nobody else can tell what Ann has drilled" with scenarios {
     },
     except: ["POST /join"],
   )
+}
+
+// Here both worlds have a write of the same size, so joining can be compared too.
+test "nobody else can tell which plot Ann has drilled, even by joining" with scenarios {
+  set_time_limit(5m)
+  two_worlds.run(with_server, worlds => {
+    (ann, bo) = (sign_up("ann"), set_up_customer("bo").people[0])
+    game = start_game(ann)
+    _ = worlds.secretly_either(
+      owner: ann,
+      outsiders: [bo, anonymous()],
+      () => drill(ann, game, "H7"),
+      () => drill(ann, game, "C6"),
+    )
+    _ = play(ann, game, 1)
+  })
 }
 
 test "weeks are played in order, once each, until the rains" with scenarios {
