@@ -62,6 +62,8 @@ pub fn Game.next_week(self) -> Week? { Week.of(@weeks_played() + 1) }
 
 pub fn Game.order_borehole(edit self, plot: Plot) -> Borehole { @survey.order(plot) }
 
+pub fn Game.cancel_borehole(edit self, plot: Plot) { @survey.cancel(plot) }
+
 // Replaces the plans for those weeks, provided that the rest of the season can then be carried out.
 pub fn Game.reschedule(edit self, changes: [Plan]) {
   claim identical(self, Game { ..old self, plans: @plans })

@@ -128,6 +128,18 @@ fn Model.drill(edit self, week: Int, plot: Plot) -> Bool {
   true
 }
 
+// Returns false if there's no such borehole, or its week has been played.
+fn Model.cancel(edit self, week: Int, plot: Plot) -> Bool {
+  freed = @drilled_on.get(plot) else return false
+  if freed <= 7 * week - 7 { return false }
+  _ = @drilled_on.swap_remove(plot)
+  for _, edit day in @drilled_on {
+    if day > freed { day -= 1 }
+  }
+
+  true
+}
+
 // Ends the week. If a ship sails with any cargo, returns its name and whether that was on grade.
 fn Model.sail(edit self, week: Int) -> (Text, Bool)? {
   @trucked = 0
@@ -158,6 +170,7 @@ fn Model.expect_standing(self, worked: Outcome) {
 
 fn Model.expect_same(self, game: Game) {
   expect game.profit() == @profit
+  expect Map.of(game.survey.boreholes, hole => (hole.plot, Int(hole.drilled_on))) == @drilled_on
 
   stock = game.mine.stock
   expect Map.of_pairs(stock.heaps.map((at, heap) => ("{at}", load_of(heap)))) == @heaps
@@ -319,18 +332,37 @@ test "any week can be revised unless that breaks a later one, and what's saved i
   expect accepted > 2_000 and broke_a_later_week > 200  // Otherwise these would test little.
 }
 
+// Orders a borehole at a random plot.
+fn try_drilling(edit game: Game, edit model: Model, edit rng: random.Rng, week: Week) {
+  plot = Plot { index: rng.below(80) }
+  var is_accepted = true
+  _ = game.order_borehole(plot) catch _ { is_accepted = false }
+  expect is_accepted == model.drill(week, plot)
+}
+
+// Mostly picks one of the latest boreholes, drilled or not. Returns whether it was canceled.
+fn try_canceling(edit game: Game, edit model: Model, edit rng: random.Rng, week: Week) -> Bool {
+  latest = game.survey.boreholes.last_items(10).map(hole => hole.plot)
+  plot = latest.get(rng.below(12)) else Plot { index: rng.below(80) }
+  var is_accepted = true
+  game.cancel_borehole(plot) catch _ { is_accepted = false }
+  expect is_accepted == model.cancel(week, plot)
+  is_accepted
+}
+
 test "a forecast is what would happen on the estimates from just the results that are due" {
-  var forecasts = 0
-  for seed in 0..10 {
+  var forecasts = 0, canceled = 0
+  for seed in 0..20 {
     var rng = random.new(seed)
     real = marginal_ground(edit rng)
     var game = Game(Moment.epoch()), model = Model(real)
     for week in 1..=12 {
-      for _ in 0..rng.below(10) {
-        plot = Plot { index: rng.below(80) }
-        var is_accepted = true
-        _ = game.order_borehole(plot) catch _ { is_accepted = false }
-        expect is_accepted == model.drill(week, plot)
+      for _ in 0..rng.below(10) { try_drilling(edit game, edit model, edit rng, week) }
+
+      // In half of the seasons, the player has second thoughts.
+      for _ in 0..if seed < 10 { 0 } else { 8 } {
+        if try_canceling(edit game, edit model, edit rng, week) { canceled += 1 }
+        try_drilling(edit game, edit model, edit rng, week)
       }
 
       for _ in 0..60 {
@@ -362,7 +394,7 @@ test "a forecast is what would happen on the estimates from just the results tha
     }
   }
 
-  expect forecasts > 500
+  expect forecasts > 1_000 and canceled > 200
 }
 
 test "a game doesn't continue another if its ledger for a past week has changed" {

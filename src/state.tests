@@ -50,9 +50,14 @@ fn drilled(plots: [Int], weeks: Int, real: Ground = ground.unknown) -> Game {
 
 const rich = Ground(_ => [Grade { alumina: 50, silica: 2 }; 5])
 
-test "a borehole is never moved or canceled, and its result never changes" {
+test "a borehole is never swapped, nor canceled once it's drilled, and its result never changes" {
   expect may_become(drilled([0], 0), drilled([0, 1], 2))
-  expect not may_become(drilled([0], 0), drilled([], 0))
+  expect may_become(drilled([0], 0), drilled([], 0))
+
+  // The eighth hole is for week 2.
+  (seven, eight) = ([0, 1, 2, 3, 4, 5, 6], [0, 1, 2, 3, 4, 5, 6, 7])
+  expect may_become(drilled(eight, 1), drilled(seven, 1))
+  expect not may_become(drilled(eight, 1), drilled([0, 1, 2, 3, 4, 5, 7], 1))
 
   // In each of these pairs the reports are the same, since a week's drilling costs as much.
   weeks = each(0, 1)

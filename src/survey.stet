@@ -41,6 +41,18 @@ pub fn Survey.order(edit self, plot: Plot) -> Borehole {
   ordered
 }
 
+pub data NoBorehole {}
+
+// Strikes off a hole that the rig hasn't reached, and moves each later one up a day. One that's
+// been drilled has been paid for, even if its result isn't back.
+pub fn Survey.cancel(edit self, plot: Plot) {
+  at = @boreholes.find_where(hole => hole.plot == plot) else fail NoBorehole {}
+  if @boreholes[at].drilled_on <= @days_passed { fail Refusal.too_late_to_cancel }
+
+  moved_up = @boreholes[at + 1..].map(hole => Borehole { ..hole, drilled_on: hole.drilled_on - 1 })
+  @boreholes = @boreholes[..at] + moved_up
+}
+
 pub fn Survey.pass_week(edit self, real: Ground) {
   require @days_passed + days_per_week <= season_days
   claim @days_passed == old @days_passed + days_per_week
@@ -67,9 +79,14 @@ pub fn Survey.pass_week(edit self, real: Ground) {
   @days_passed = today
 }
 
+// Whether one write may turn `earlier` into this.
+pub fn Survey.continues(self, earlier: Survey) -> Bool {
+  @adds_to(earlier) or @cancels_one_of(earlier)
+}
+
 // Whether this has all the boreholes and results of `earlier`, and no others from days that had
 // passed by then.
-pub fn Survey.continues(self, earlier: Survey) -> Bool {
+fn Survey.adds_to(self, earlier: Survey) -> Bool {
   @days_passed >= earlier.days_passed
     and @boreholes.size >= earlier.boreholes.size
     and every at, hole in @boreholes {
@@ -79,6 +96,23 @@ pub fn Survey.continues(self, earlier: Survey) -> Bool {
           and (was.core is none or hole.core == was.core)
       } else {
         hole.drilled_on > earlier.days_passed
+      }
+    }
+}
+
+// Whether this is `earlier` less one hole that hadn't been drilled, with each later one a day
+// sooner.
+fn Survey.cancels_one_of(self, earlier: Survey) -> Bool {
+  @days_passed == earlier.days_passed
+    and @boreholes.size == earlier.boreholes.size - 1
+    and any gap, canceled in earlier.boreholes {
+      canceled.drilled_on > @days_passed and every at, hole in @boreholes {
+        if at < gap {
+          hole == earlier.boreholes[at]
+        } else {
+          was = earlier.boreholes[at + 1]
+          hole.plot == was.plot and hole.drilled_on == was.drilled_on - 1 and hole.core == was.core
+        }
       }
     }
 }
