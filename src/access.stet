@@ -11,6 +11,7 @@ import ./plateau { Plateau }
 import ./refusal { Refusal }
 import ./standings { Standing }
 import ./state { database, State }
+import ./survey { NoBorehole }
 import ./work { BadOrder }
 
 // Who is asking. The field is private, so that handlers can't read a row themselves.
@@ -138,12 +139,12 @@ pub fn find_game(caller: SignedIn<Text>, id: Str) -> Game {
 }
 
 // Edits one of the caller's games in a single change. If the game refuses, or its class is closed,
-// nothing is saved and the caller gets 409.
+// nothing is saved and the caller gets 409, or 404 for a borehole that isn't there.
 pub fn change_game(
   caller: SignedIn<Text>,
   request: Request,
   id: Str,
-  change: pure fn(edit Game) -> Response fails Refusal | BadOrder,
+  change: pure fn(edit Game) -> Response fails Refusal | BadOrder | NoBorehole,
 ) -> Response {
   database.write(request, caller, (state, tx) => {
     viewer = writer_for(tx)
@@ -157,6 +158,7 @@ pub fn change_game(
           "week {bad.week}, order {bad.number}: {bad.refusal.reason}",
           code: "{bad.refusal}",
         )
+        NoBorehole(_) => error.not_found()
       }
     }
 

@@ -8,7 +8,7 @@ import server/scenarios {
 import ./grid
 import ./ground { Percent }
 import ./main {
-  drill, play, schedule, strip_c6, sign_up, start_class, start_game, take_seat, with_server,
+  cancel, drill, play, schedule, strip_c6, sign_up, start_class, start_game, take_seat, with_server,
 }
 
 with scenarios
@@ -180,7 +180,12 @@ fn read_paths(game: Str) -> List<Text> {
 }
 
 fn try_writes(player: TestClient, game: Str, week: Int) -> List<Reply> {
-  [drill(player, game, "J8"), schedule(player, game, [(week, "")]), play(player, game, week)]
+  [
+    drill(player, game, "J8"),
+    cancel(player, game, "H2"),
+    schedule(player, game, [(week, "")]),
+    play(player, game, week),
+  ]
 }
 
 test "a trainer reads all of a class's game and changes none of it, and classmates get 404" {
@@ -333,6 +338,28 @@ test "closing is final, ends play, and shows every trainee the standings" {
 
     expect row(seen, "code") == "null null null null null"
     expect column(seen, "game") == [ann.game_id()] + List<Text>.filled(4, "null")
+  })
+}
+
+test "only its player cancels a class's borehole, and only until the class closes" {
+  with_server(() => {
+    tia = sign_up("tia")
+    class = start_january(tia)
+    (ann, bob) = (enroll("ann", class.codes[0]), enroll("bob", class.codes[1]))
+    for plot in ["H2", "C6"] { _ = drill(ann.client, ann.game, plot) }
+    expect cancel(tia, ann.game, "H2").status() == 404
+    expect cancel(bob.client, ann.game, "H2").status() == 404
+    expect cancel(ann.client, ann.game, "H2").status() == 200
+
+    c6_alone = `{"boreholes":[{"plot":"C6","drilled_on":1,"ready_on":4,"result":null}]}`
+    expect tia.get("{ann.game}/boreholes").body == c6_alone
+
+    _ = close_class(tia, class)
+    for plot in ["C6", "J8"] {
+      expect conflict(cancel(ann.client, ann.game, plot)) == "class_closed"
+    }
+
+    expect tia.get("{ann.game}/boreholes").body == c6_alone
   })
 }
 

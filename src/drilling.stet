@@ -6,11 +6,12 @@ import ./access
 import ./estimate { Sample }
 import ./grid { Plot, plot_count }
 import ./map
-import ./survey { Borehole }
+import ./survey { Borehole, Survey }
 import ./views { LevelGrade, by_level, shows }
 
 pub fn add_routes(edit router: http.Router<Text>) {
   router.write("POST /games/:id/boreholes", order_borehole)
+  router.write("DELETE /games/:id/boreholes/:plot", cancel_borehole)
   router.read("GET /games/:id/boreholes", list_boreholes)
   router.read("GET /games/:id/estimates", list_estimates)
   router.read("GET /games/:id/map", show_map)
@@ -38,8 +39,19 @@ fn order_borehole(caller: SignedIn<Text>, request: Request, id: Str, new: NewBor
 
 data Boreholes is Json { boreholes: List<BoreholeView> }
 
+fn boreholes_of(drilled: Survey) -> Boreholes {
+  Boreholes { boreholes: drilled.boreholes.map(borehole_view) }
+}
+
 fn list_boreholes(caller: SignedIn<Text>, id: Str) -> Boreholes {
-  Boreholes { boreholes: access.find_game(caller, id).survey.boreholes.map(borehole_view) }
+  boreholes_of(access.find_game(caller, id).survey)
+}
+
+fn cancel_borehole(caller: SignedIn<Text>, request: Request, id: Str, plot: Plot) -> Response {
+  access.change_game(caller, request, id, game => {
+    game.cancel_borehole(plot)
+    http.json_of(200, boreholes_of(game.survey))
+  })
 }
 
 // `nearest_sample` is a guide to how far the estimate can be trusted.

@@ -56,6 +56,10 @@ pub fn drill(player: TestClient, game: Str, plot: Str) -> Reply {
   player.post("{game}/boreholes", json.object().put("plot", plot).finish())
 }
 
+pub fn cancel(player: TestClient, game: Str, plot: Str) -> Reply {
+  player.delete("{game}/boreholes/{plot}")
+}
+
 pub fn play(player: TestClient, game: Str, week: Int) -> Reply {
   player.post("{game}/weeks/{week}/play", "")
 }
@@ -247,13 +251,21 @@ test "a schedule isn't stored again for each idempotency key" with scenarios {
 type OrderCount = Int where 0 <= it <= 50
 
 // `plan` fills the next week with that many plots to strip, and that many hauls.
-type Write = start | drill(Plot) | plan(strips: OrderCount, hauls: OrderCount) | play | delete
+type Write =
+  | start
+  | drill(Plot)
+  | cancel(Plot)
+  | plan(strips: OrderCount, hauls: OrderCount)
+  | play
+  | delete
+
 type Writes = List<Write> where it.size <= 12
 
 fn send_write(player: TestClient, game: Str, week: Int, write: Write) -> Reply {
   match write {
     :start => player.post("/games", "")
     :drill(plot) => drill(player, game, "{plot}")
+    :cancel(plot) => cancel(player, game, "{plot}")
     :plan(strips, hauls) => {
       plots = grid.all_plots()[..strips]
       orders = plots.map(plot => strip_to_dump("{plot}")) + List.filled_by(hauls, _ => haul_a_ton)
@@ -293,7 +305,7 @@ test "any write stores little beside its game, and isn't done again under its ke
 
     // A new route that writes needs a case in `Write`.
     expect served_routes().count(((method, path)) => method != "GET" and path.starts_with("/games"))
-      == 5
+      == 6
   })
 }
 
@@ -465,7 +477,13 @@ test "every part of a game is hidden from other players" with scenarios {
       expect ann.get("{game}/{part}").status() == 200 and bo.get("{game}/{part}").status() == 404
     }
 
-    replies = [drill(bo, game, "A1"), schedule(bo, game, [(2, strip_c6)]), play(bo, game, 2)]
+    _ = drill(ann, game, "H2")
+    replies = [
+      drill(bo, game, "A1"),
+      cancel(bo, game, "H2"),
+      schedule(bo, game, [(2, strip_c6)]),
+      play(bo, game, 2),
+    ]
     expect replies.all(reply => reply.status() == 404)
   })
 }
