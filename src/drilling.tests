@@ -1,4 +1,5 @@
 // Scenes in which a player cancels boreholes, on the real server.
+import tasks
 import server/scenarios { Reply, TestClient, kill, start, stored_rows }
 import ./main { cancel, drill, play, schedule, sign_up, start_game, strip_c6, with_server }
 
@@ -123,5 +124,61 @@ test "a hole that moves into an earlier week is paid for there, and the schedule
     _ = cancel(ann, game, "A1")
     expect ann.get("{game}/schedule").body == planned.body
     expect drilling_cost(play(ann, game, 1)) == -140_000 and drilling_cost(play(ann, game, 2)) == 0
+  })
+}
+
+test "a repeat under its key doesn't cancel a plot that's been ordered again" {
+  with_game((ann, game) => {
+    keyed = ann.with_header("idempotency-key", "k")
+    drill_all(ann, game, "H2 C6")
+    first = cancel(keyed, game, "H2")
+    drill_all(ann, game, "H2")
+
+    kill()
+    start([])
+    expect cancel(keyed, game, "H2").body == first.body
+    expect bookings(ann.get("{game}/boreholes")) == "C6 1-4, H2 2-5"
+  })
+}
+
+test "when canceling races with playing, a hole is either canceled or paid for" {
+  with_game((ann, game) => {
+    drill_all(ann, game, "H2 C6")
+    replies = simulate(only: [], () => tasks.map_index(2, at => {
+      if at == 0 { cancel(ann, game, "H2") } else { play(ann, game, 1) }
+    }))
+
+    ending = (
+      replies[0].status(),
+      bookings(ann.get("{game}/boreholes")),
+      drilling_cost(replies[1]),
+      sample_count(ann, game),
+    )
+    expect ending == (200, "C6 1-4", -20_000, 1) or ending == (409, "H2 1-4, C6 2-5", -40_000, 2)
+  })
+}
+
+test "when requests race, a hole is canceled once and the rig's days have no gap" {
+  with_game((ann, game) => {
+    drill_all(ann, game, "H2 C6")
+    replies = simulate(only: [], () => tasks.map_index(3, at => {
+      if at == 0 { drill(ann, game, "F5") } else { cancel(ann, game, "H2") }
+    }))
+
+    expect replies.map(reply => reply.status()).sorted() == [200, 201, 404]
+    expect bookings(ann.get("{game}/boreholes")) == "C6 1-4, F5 2-5"
+  })
+}
+
+// This runs with a crash, a power loss, a full disk or a failed sync at each step in turn.
+test "whatever fails, a hole that was reported as canceled stays so, and a retry cancels no other" {
+  with_game((ann, game) => {
+    drill_all(ann, game, "H2 C6")
+    reply = simulate(() => cancel(ann, game, "H2"))
+    was_canceled = bookings(ann.get("{game}/boreholes")) != "H2 1-4, C6 2-5"
+    if reply.end is :status(200) { expect was_canceled }
+
+    expect cancel(ann, game, "H2").status() == if was_canceled { 404 } else { 200 }
+    expect bookings(ann.get("{game}/boreholes")) == "C6 1-4"
   })
 }

@@ -110,7 +110,8 @@ test "estimates draw only on the results that have come back to that game" with 
 // Ann drills in only one of two worlds. Then Bo and a guest try every route in both.
 //
 // Her extra write makes the store's file grow at a different step, which takes a millisecond, and a
-// new member's id shows the time. So joining is left to the next test.
+// new member's id shows the time. So joining is left to the next test. A new set-up can move that
+// millisecond across a second, and then this fails on a `date` header.
 test "nobody else can tell what Ann has drilled" with scenarios {
   set_time_limit(5m)
   two_worlds.run(
@@ -137,6 +138,7 @@ test "nobody else can tell which plot Ann has drilled, even by joining" with sce
       () => drill(ann, game, "H7"),
       () => drill(ann, game, "C6"),
     )
+    _ = cancel(bo, game, "H7")
     _ = play(ann, game, 1)
   })
 }
@@ -511,7 +513,8 @@ fn set_up_trainer(name: Str) -> Customer {
   customer = set_up_customer(name)
   class = start_class(customer.people[0], "{name}'s class", ["{name}'s trainee", "{name}'s spare"])
   trainee = sign_up("{name}-trainee")
-  _ = take_seat(trainee, class.text_at("seats.0.code"))
+  seated = take_seat(trainee, class.text_at("seats.0.code"))
+  _ = drill(trainee, "/games/{seated.text_at("id")}", "H2")  // This one can still be canceled.
 
   closed = start_class(customer.people[0], "{name}'s last class", ["{name}'s graduate"])
   _ = customer.people[0].post("/classes/{closed.text_at("id")}/close", "")

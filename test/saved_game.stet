@@ -38,6 +38,14 @@ fn main() {
   ensure(summary.text().contains(`"class":null`), "it's a practice game")
   first = api.request("/games/{game}/weeks/1", web.Request {})
   ensure(first.text() == first_report, "week 1's report is kept")
+
+  // A hole that's ordered and canceled leaves week 2 as that build played it.
+  holes: Url = "/games/{game}/boreholes"
+  before = api.request(holes, web.Request {})
+  _ = api.request(holes, web.Request { method: "POST", body: :json(`{"plot":"F5"}`) })
+  left = api.request("/games/{game}/boreholes/F5", web.Request { method: "DELETE" })
+  ensure(left.text() == before.text(), "only the old borehole is left")
+
   second = api.request("/games/{game}/weeks/2/play", web.Request { method: "POST" })
   ensure(second.text() == second_report, "week 2 is played on the practice plateau")
 

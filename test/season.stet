@@ -179,6 +179,11 @@ fn fill_a_season(api: web.Client, game: Str) {
     }
   }
 
+  // Canceling the first hole moves all the other 79.
+  left = api.request("/games/{game}/boreholes/A1", web.Request { method: "DELETE" })
+  ensure(left.text().contains(`{"plot":"J8","drilled_on":79,`), "the last hole moves up")
+  drill(api, game, "A1")
+
   for edit plan in weeks {
     plan.orders.grow_to(100, :haul(Haul { from: "stockpile:1", to: "stockpile:2", tons: 1 }))
   }
