@@ -49,6 +49,14 @@ fn list_boreholes(caller: SignedIn<Text>, id: Str) -> Boreholes {
 
 fn cancel_borehole(caller: SignedIn<Text>, request: Request, id: Str, plot: Plot) -> Response {
   access.change_game(caller, request, id, game => {
+    claim if succeeds {
+      every hole in game.survey.boreholes { hole.plot != plot }
+    }
+
+    claim if succeeds {
+      identical(result, http.json_of(200, boreholes_of(game.survey)))
+    }
+
     game.cancel_borehole(plot)
     http.json_of(200, boreholes_of(game.survey))
   })

@@ -62,7 +62,12 @@ pub fn Game.next_week(self) -> Week? { Week.of(@weeks_played() + 1) }
 
 pub fn Game.order_borehole(edit self, plot: Plot) -> Borehole { @survey.order(plot) }
 
-pub fn Game.cancel_borehole(edit self, plot: Plot) { @survey.cancel(plot) }
+pub fn Game.cancel_borehole(edit self, plot: Plot) {
+  claim identical(self, Game { ..old self, survey: @survey })
+  claim succeeds == (old @survey).can_cancel(plot)
+
+  @survey.cancel(plot)
+}
 
 // Replaces the plans for those weeks, provided that the rest of the season can then be carried out.
 pub fn Game.reschedule(edit self, changes: [Plan]) {
@@ -129,6 +134,9 @@ pub fn Game.play(edit self, week: Week, real: Ground) -> Report {
 
   claim if succeeds { result.outcome.pays_for_ship(@mine, week) }
   claim if succeeds { result.outcome.pays_for_land(old @mine, @mine) }
+  claim if succeeds {
+    result.outcome.pays_for_drilling((old @survey).boreholes, week)
+  }
 
   // The report lists the same blocks, places and grades.
   claim if succeeds { lists_digs(result.dug, (old @plans)[0].orders, real) }

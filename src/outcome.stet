@@ -91,6 +91,12 @@ pub spec fn Outcome.pays_for_land(self, before: Mine, after: Mine) -> Bool {
       == prices.bond_per_plot * (after.restored_count() - before.restored_count())
 }
 
+// A week pays for the listed holes whose days are in it, and for no others.
+pub spec fn Outcome.pays_for_drilling(self, boreholes: [Borehole], week: Week) -> Bool {
+  @money.drilling
+    == -prices.borehole * boreholes.count(hole => 7 * week - 7 < hole.drilled_on <= 7 * week)
+}
+
 pub fn work_week(
   edit mine: Mine,
   week: Week,
@@ -106,6 +112,7 @@ pub fn work_week(
 
   claim if succeeds { result.pays_for_ship(mine, week) }
   claim if succeeds { result.pays_for_land(old mine, mine) }
+  claim if succeeds { result.pays_for_drilling(boreholes, week) }
 
   earlier_moves = mine.stock.ledger.size
   work.carry_out(edit mine, week, orders, ground)
@@ -116,6 +123,7 @@ pub fn work_week(
 // Counts up a week whose moves have been made.
 fn settle(mine: Mine, week: Week, moves: [Move], boreholes: [Borehole]) -> Outcome {
   claim result.pays_for_ship(mine, week) and result.land.describes(mine)
+  claim result.pays_for_drilling(boreholes, week)
   claim result.money.bonds_paid
     == -prices.bond_per_plot * moves.count(move => move.from is :block(dug) and dug.level == 0)
   claim result.money.bonds_returned

@@ -22,6 +22,14 @@ pub type Survey { pub readonly days_passed: DaysPassed, pub readonly boreholes: 
     (hole.core is not none) == (hole.drilled_on + lab_days <= @days_passed)
   }
 
+  // The rig drills at most one hole a day, in the order of this list, and no plot twice.
+  // allow(slow-guard): there are at most 80 holes
+  claim every at, hole in @boreholes {
+    every earlier in 0..at {
+      @boreholes[earlier].drilled_on < hole.drilled_on and @boreholes[earlier].plot != hole.plot
+    }
+  }
+
 pub Survey is store.Row
 
 pub fn Survey.new() -> Survey { Survey { days_passed: 0, boreholes: [] } }
@@ -43,9 +51,28 @@ pub fn Survey.order(edit self, plot: Plot) -> Borehole {
 
 pub data NoBorehole {}
 
+pub spec fn Survey.can_cancel(self, plot: Plot) -> Bool {
+  any hole in @boreholes { hole.plot == plot and hole.drilled_on > @days_passed }
+}
+
 // Strikes off a hole that the rig hasn't reached, and moves each later one up a day. One that's
 // been drilled has been paid for, even if its result isn't back.
 pub fn Survey.cancel(edit self, plot: Plot) {
+  claim @days_passed == old @days_passed
+  claim if fails { @boreholes == old @boreholes }
+  claim (fails NoBorehole) == (every hole in old @boreholes { hole.plot != plot })
+  claim succeeds == (old self).can_cancel(plot)
+
+  // That plot's hole is the one that goes.
+  claim if succeeds { @cancels_one_of(old self) }
+  claim if succeeds {
+    every hole in @boreholes { hole.plot != plot }
+  }
+
+  // No hole leaves a day that's been paid for, or moves into one.
+  claim @boreholes.filter(hole => hole.drilled_on <= @days_passed)
+    == (old @boreholes).filter(hole => hole.drilled_on <= @days_passed)
+
   at = @boreholes.find_where(hole => hole.plot == plot) else fail NoBorehole {}
   if @boreholes[at].drilled_on <= @days_passed { fail Refusal.too_late_to_cancel }
 
