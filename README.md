@@ -44,6 +44,8 @@ api -X POST $G/weeks/3/play | jq .outcome
 
 **Boreholes** cost $20,000, in the week that they're drilled. The rig drills one a day, in the order that you ask. Three days later the result gives the grade of all five blocks. Other plots are estimated from your results, level by level, with weights that fall with the fourth power of distance.
 
+You can cancel a borehole until you play the week that it's drilled in. It then costs nothing, the later ones move up a day, and its plot can be ordered again. Once that week is played you get `too_late_to_cancel`, even if the result isn't back.
+
 **Orders** are carried out in the order that you list them, up to 100 a week. The trucks move 65,000 tons a week, which covers everything but loading ships.
 
 | Order | What it does | Cost a ton |
@@ -83,7 +85,7 @@ api $U/seats --json '{"code": "…"}'   # as Ann, with her code
 
 **A trainee** sees no code, and no game id but their own. Until the class closes, they see only their own seat, with no rank. They get 403 if they try to close or delete the class, and outsiders get 404.
 
-**Closing** is final. Drilling, scheduling and playing then get `class_closed`, and the trainer and the trainees can see the real ground. Until then, asking for it gets `class_open`.
+**Closing** is final. Drilling, canceling, scheduling and playing then get `class_closed`, and the trainer and the trainees can see the real ground. Until then, asking for it gets `class_open`.
 
 **Deleting** the class, or its trainer's account, ends its codes and the trainer's access. Each game stays its player's, on the same plateau, and can be played on or deleted.
 
@@ -97,6 +99,7 @@ api $U/seats --json '{"code": "…"}'   # as Ann, with her code
 | `POST /seats` | Start a game in a class, with a `code` |
 | `GET`, `DELETE /games/:id` | Its class, its next week, its profit and its land, or delete it |
 | `POST`, `GET /games/:id/boreholes` | Order one at a `plot`, or list them with their results |
+| `DELETE /games/:id/boreholes/:plot` | Cancel one, and list those that are left. A plot with no borehole gets 404 |
 | `GET /games/:id/estimates` | Every block's estimated grade |
 | `GET /games/:id/map` | The estimated ore, the boreholes and the pits, as text |
 | `PATCH`, `GET /games/:id/schedule` | Replace the orders of the `weeks` that you send, or list the weeks left. Each has a forecast from your estimates |
@@ -111,7 +114,7 @@ api $U/seats --json '{"code": "…"}'   # as Ann, with her code
 
 Whatever the rules refuse gets 409 and changes nothing, as in `{"error":"block_is_buried","message":"week 2, order 1: something is still on top of that block"}`.
 
-To retry a write to a game or a class safely, send it with an `idempotency-key` header. For a day, a repeat under that key isn't done again, and gets the first reply. If that reply was over 2,000 bytes, as most schedules and larger classes are, the repeat gets 409 `already_done`. That means that the write was saved, so `GET` the schedule, the report or the class.
+To retry a write to a game or a class safely, send it with an `idempotency-key` header. For a day, a repeat under that key isn't done again, and gets the first reply. If that reply was over 2,000 bytes, as most schedules, larger classes and long lists of boreholes are, the repeat gets 409 `already_done`. That means that the write was saved, so `GET` the schedule, the report, the boreholes or the class.
 
 ## What's proved, and what's tested
 These are proved for every call that doesn't panic. The proofs trust the store, the sign-in and the library that turns a reply into JSON. That a route passes a request on to the game as it was sent, and saves the game that comes back, is only tested.
@@ -124,6 +127,11 @@ These are proved for every call that doesn't panic. The proofs trust the store, 
 **The schedule**
 - A change is accepted just when it leaves past weeks alone, and every order in the rest of the season is allowed by the rules above, which src/playable.stet states without any grade.
 - No order in a saved schedule is refused when its week is played or forecast, whatever the ground. That's proved of a new game and of every write, and isn't checked when a game is loaded. That nothing else panics, such as a sum that overflows, is only tested.
+
+**The rig**
+- It drills at most one hole a day, and no plot twice. A new hole goes after all the others, and no write changes their order.
+- Canceling is accepted just when that plot has a hole whose week hasn't been played. That hole leaves the list, each later one moves up a day, and nothing else in the game changes. A refusal leaves the boreholes as they were.
+- A week that's played pays for just the listed holes whose days are in it, and only listed holes give samples. So a canceled hole is never charged for, and gives no result.
 
 **Estimates, and the hidden ground**
 - A borehole has its result once it's due and never before, and the result is the real ground there. A game's samples are all of its results that are due, and nothing else.
@@ -138,7 +146,7 @@ These are proved for every call that doesn't panic. The proofs trust the store, 
 
 **Games**
 - Only the next week can be played, and playing it adds one report.
-- No write changes a game's plateau, reports, ledger entries, boreholes or results, or adds an entry or a borehole to a week that's over. Deleting the whole game is allowed.
+- No write changes a game's plateau, reports, ledger entries or results, or a borehole that's been drilled, or adds an entry or a borehole to a week that's over. Deleting the whole game is allowed.
 - A saved game can only be read for its own player, for the trainer of a class in which it has a seat, or for the standings of a class that the caller belongs to. A write can only change the caller's games.
 
 **Classes**
@@ -154,10 +162,10 @@ The compiler checks that only the route that plays a week and the debrief can lo
 
 The rest is only tested:
 - That the numbers in the code are the ones on this page, including each ship's week, size, grade and price.
-- The costs of drilling, digging and hauling, the profit, the rig's days and the forecasts. These are compared with a plain model over random seasons, along with every place's grade, the ledger and each ship's pay. Some seasons revise any week under the later ones.
+- The costs of digging and hauling, the profit, that a new hole gets the rig's next free day, and the forecasts. These are compared with a plain model over random seasons, along with every place's grade, the ledger and each ship's pay. Some seasons revise any week under the later ones, and some cancel boreholes.
 - That the practice plateau doesn't change, that a season on it can be won, and that a game from before there were classes still opens and plays.
 - That the check of a plateau's ore is right, where its lenses go, and that plateaus and codes differ. Both come from the system's random numbers.
 - The order of a seat's refusals, that a class's game can't be deleted, and what deleting a class or an account leaves.
-- The rest of each reply, such as the list of games, the boreholes, the ledger and what each place holds, and that no reply tells a classmate in an open class, or any other player, anything of a game.
+- The rest of each reply, such as the list of games, the boreholes, the ledger and what each place holds, and that no reply tells a classmate in an open class, or any other player, anything of a game. Joining is compared only between two different boreholes, since a new member's id shows the time, which anyone's extra write can move by a millisecond.
 - That a write stores little beside its game, and that its repeat isn't done again.
-- Requests that race, and crashes and disk failures while a week is played or a seat is taken.
+- Requests that race, and crashes and disk failures while a week is played, a borehole is canceled or a seat is taken.
