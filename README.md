@@ -117,7 +117,7 @@ Whatever the rules refuse gets 409 and changes nothing, as in `{"error":"block_i
 To retry a write to a game or a class safely, send it with an `idempotency-key` header. For a day, a repeat under that key isn't done again, and gets the first reply. If that reply was over 2,000 bytes, as most schedules, larger classes and long lists of boreholes are, the repeat gets 409 `already_done`. That means that the write was saved, so `GET` the schedule, the report, the boreholes or the class.
 
 ## What's proved, and what's tested
-These are proved for every call that doesn't panic. The proofs trust the store, the sign-in and the library that turns a reply into JSON. That a route passes a request on to the game as it was sent, and saves the game that comes back, is only tested.
+These are proved for every call that doesn't panic. The proofs trust the store, the sign-in and the library that turns a reply into JSON. That a route passes a request on to the game as it was sent, and saves the game that comes back, is only tested. Where a rule below says that something is accepted, a closed class still refuses it.
 
 **Digging and tons**
 - Each plot's blocks leave the ground from the top down, once each, and never from under backfill or replanted soil.
@@ -125,8 +125,8 @@ These are proved for every call that doesn't panic. The proofs trust the store, 
 - Playing a week adds one ledger entry for each of its orders, and no others. A dug block is entered and reported with the place that it went to and its real grade on that game's plateau, and a haul takes its fair share of a heap's alumina and silica, to within 100 grams of each.
 
 **The schedule**
-- A change is accepted just when it leaves past weeks alone, and every order in the rest of the season is allowed by the rules above, which src/playable.stet states without any grade.
-- No order in a saved schedule is refused when its week is played or forecast, whatever the ground. That's proved of a new game and of every write, and isn't checked when a game is loaded. That nothing else panics, such as a sum that overflows, is only tested.
+- A change is accepted just when it names no week that's been played, and every order in the rest of the season is allowed by the rules above (src/playable.stet). No hidden grade has any say in that.
+- No order in a saved schedule is refused when its week is played or forecast, whatever the ground. That doesn't cover a schedule that was saved by a build with looser rules. That nothing else panics, such as a sum that overflows, is only tested.
 
 **The rig**
 - It drills at most one hole a day, and no plot twice. A new hole goes after all the others, and no write changes their order.
@@ -135,7 +135,7 @@ These are proved for every call that doesn't panic. The proofs trust the store, 
 
 **Estimates, and the hidden ground**
 - A borehole has its result once it's due and never before, and the result is the real ground there. A game's samples are all of its results that are due, and nothing else.
-- A drilled plot's estimate is its own result. Any other's is the weighted mean of all the game's samples at that level, to the nearest hundredth, and is within their range. The distances behind the weights are only tested.
+- Once a plot's result is back, that's its estimate. Any other plot's is the weighted mean of all the game's samples at that level, to the nearest hundredth, and is within their range. The distances behind the weights are only tested.
 - The estimates that a player is sent come from the samples of the game that they asked for. So do those behind its map and its forecasts, and those in a report, which are from the start of that week. How the map is drawn and what a forecast adds up to are only tested.
 - A week gives the same game and the same report on any two plateaus that agree on the blocks that it digs and the results that it brings (src/privacy.stet). This says nothing of how long a request takes.
 
@@ -145,16 +145,16 @@ These are proved for every call that doesn't panic. The proofs trust the store, 
 - A week's sales are its ship's cargo at that ship's price if the cargo meets the grade, and otherwise nothing. The fine is for just the tons that the ship didn't get at its grade. The report shows that same cargo, and says truly whether it was on grade.
 
 **Games**
-- Only the next week can be played, and playing it adds one report.
+- Only the next week can be played, and playing it adds one report. That it leaves the later weeks' orders alone is only tested.
 - No write changes a game's plateau, reports, ledger entries or results, or a borehole that's been drilled, or adds an entry or a borehole to a week that's over. Deleting the whole game is allowed.
 - A saved game can only be read for its own player, for the trainer of a class in which it has a seat, or for the standings of a class that the caller belongs to. A write can only change the caller's games.
 
 **Classes**
 - A seat is only ever taken along with a new game of the caller's, on the class's plateau. It's the seat whose code was sent, and no write frees it or gives it to anyone else.
-- A class's trainer, plateau and codes never change. The trainer has no seat in it, and nobody has two.
+- A class's trainer, plateau and codes never change. The trainer's account has no seat in it, and no account has two. A person with a second account and a spare code can still take one.
 - Only its trainer starts, closes or deletes a class. A closed class never reopens or gains a trainee.
 - No write edits a game while its class is closed. Finding a game's class, or a code's, is only tested.
-- The standings give a trainee no code, and nobody else's game id. While the class is open, they give no rank, and no seat under another's name. That a seat's figures are those of its own game is only tested.
+- The standings give a trainee no code, and nobody else's game id. While the class is open, they give no rank, and no name but the trainee's own. It's only tested that a seat's figures are those of its own game, and that a reply about a class gives away nothing beyond these standings.
 - The debrief shows just the ground of a closed class that the caller belongs to.
 - Of two finished games, the one with more profit has the better rank, and equal profits have the same. No other game has one. Putting those ranks on the seats, and the seats in order, is only tested.
 
@@ -162,10 +162,11 @@ The compiler checks that only the route that plays a week and the debrief can lo
 
 The rest is only tested:
 - That the numbers in the code are the ones on this page, including each ship's week, size, grade and price.
-- The costs of digging and hauling, the profit, that a new hole gets the rig's next free day, and the forecasts. These are compared with a plain model over random seasons, along with every place's grade, the ledger and each ship's pay. Some seasons revise any week under the later ones, and some cancel boreholes.
+- The costs of digging and hauling, a week's total, the profit, that a new hole gets the rig's next free day, and the forecasts. These are compared with a plain model over random seasons, along with every place's grade, the ledger and each ship's pay. Some seasons revise any week under the later ones, and some cancel boreholes.
 - That the practice plateau doesn't change, that a season on it can be won, and that a game from before there were classes still opens and plays.
 - That the check of a plateau's ore is right, where its lenses go, and that plateaus and codes differ. Both come from the system's random numbers.
 - The order of a seat's refusals, that a class's game can't be deleted, and what deleting a class or an account leaves.
-- The rest of each reply, such as the list of games, the boreholes, the ledger and what each place holds, and that no reply tells a classmate in an open class, or any other player, anything of a game. Joining is compared only between two different boreholes, since a new member's id shows the time, which anyone's extra write can move by a millisecond.
+- The rest of each reply, such as the list of games, the boreholes, the ledger and what each place holds.
+- That no reply tells a classmate in an open class, or a stranger, anything of your game. The reply to joining is only tested to hide which plot you drilled, and not whether you drilled: it shows the time, which anyone's write can delay by a millisecond.
 - That a write stores little beside its game, and that its repeat isn't done again.
 - Requests that race, and crashes and disk failures while a week is played, a borehole is canceled or a seat is taken.
