@@ -8,7 +8,8 @@ import server/scenarios {
 import ./grid
 import ./ground { Percent }
 import ./main {
-  cancel, drill, play, schedule, strip_c6, sign_up, start_class, start_game, take_seat, with_server,
+  cancel, drill, leave_as, log_in, play, schedule, strip_c6, sign_up, start_class, start_game,
+  take_seat, with_server,
 }
 
 with scenarios
@@ -447,6 +448,22 @@ test "deleting a class or its trainer ends its codes at once, and frees its game
     scenarios.start([])
     expect sample_h2(dan.client, dan.game, week: 4) == h2
     expect dan.client.delete(dan.game).status() == 204
+  })
+}
+
+test "a trainer's account and class are only deleted with her password, however new the session" {
+  with_server(() => {
+    joined = sign_up("tia")
+    class = start_january(joined)
+    ann = enroll("ann", class.codes[0])
+    for tia in [joined, log_in("tia")] {
+      expect tia.call("DELETE", "/me", `{"password":"not my password"}`).status() == 403
+      expect leave_as(tia, "ann").status() == 403 and tia.delete("/me").status() == 403
+      expect tia.get(class.path).status() == 200 and ann.client.get(class.path).status() == 200
+    }
+
+    expect leave_as(joined, "tia").status() == 204
+    expect ann.client.get(class.path).status() == 404
   })
 }
 

@@ -15,9 +15,14 @@ pub fn sign_up(name: Str) -> TestClient {
   as_user(name).with_login(anonymous().post("/join", "name={name}&password={name}+password", :form))
 }
 
-fn log_in(name: Str) -> TestClient {
+pub fn log_in(name: Str) -> TestClient {
   as_user(name)
     .with_login(anonymous().post("/login", "name={name}&password={name}+password", :form))
+}
+
+// Asks to delete the player's account, with the password of the one who has that name.
+pub fn leave_as(player: TestClient, name: Str) -> Reply {
+  player.call("DELETE", "/me", json.object().put("password", "{name} password").finish())
 }
 
 test "a game is started once for each idempotency key, even across a crash" with scenarios {
