@@ -38,6 +38,11 @@ claim never uses private_rows.read_as except [
 // by a closed class's debrief.
 claim never uses plateau.real_ground except [weeks.play, debrief.show_plateau]
 
+// An account is only deleted by a request that has just given that account's password.
+claim before members.remove_account(_, id, _, _) inside accounts.leave {
+  any members.confirm_password(_, asker, _, _) returned _ { asker.id == id }
+}
+
 fn add_routes(edit router: http.Router<Text>) {
   accounts.add_routes(edit router)
   briefing.add_routes(edit router)
