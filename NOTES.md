@@ -17,6 +17,7 @@ None.
 11. Closing a class is final, and none of its games can be played on for as long as it exists.
 12. A canceled borehole is never charged for, and never gives a result.
 13. The rig drills at most one hole a day, in the order that I asked, and each result takes three days.
+14. Nobody can delete my account without my password.
 
 ## Other rules that a player would notice
 - A plot is drilled at most once. A borehole whose result would come after the rains is refused.

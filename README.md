@@ -93,7 +93,8 @@ api $U/seats --json '{"code": "…"}'   # as Ann, with her code
 | Route | What it does |
 |-|-|
 | `POST /join`, `POST /login` | Take a `name` and a `password`, and return a bearer `token` |
-| `POST /logout`, `DELETE /me` | End the session, or delete the account with its games and the classes that it trains |
+| `POST /logout` | End the session |
+| `DELETE /me` | Delete the account, with its games and the classes that it trains. It always needs the `password`, and a wrong or missing one gets 403 |
 | `GET /briefing` | The plateau's size, the trucks' load, the prices and the ships. It needs no token, and nor does `GET /healthz` |
 | `POST /games`, `GET /games` | Start a practice game, or list all of yours. You may have 100 |
 | `POST /seats` | Start a game in a class, with a `code` |
@@ -148,6 +149,9 @@ These are proved for every call that doesn't panic. The proofs trust the store, 
 - Only the next week can be played, and playing it adds one report. That it leaves the later weeks' orders alone is only tested.
 - No write changes a game's plateau, reports, ledger entries or results, or a borehole that's been drilled, or adds an entry or a borehole to a week that's over. Deleting the whole game is allowed.
 - A saved game can only be read for its own player, for the trainer of a class in which it has a seat, or for the standings of a class that the caller belongs to. A write can only change the caller's games.
+
+**Accounts**
+- An account is only deleted by `DELETE /me`, once the sign-in has confirmed that account's password. That it's the password from that request, and that a refusal gets 403, is only tested.
 
 **Classes**
 - A seat is only ever taken along with a new game of the caller's, on the class's plateau. It's the seat whose code was sent, and no write frees it or gives it to anyone else.

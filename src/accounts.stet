@@ -1,4 +1,5 @@
 // Signing up, logging in and leaving.
+import error
 import server/account
 import server/http { Anyone, NoLimit, Request, Response, SignedIn }
 import server/members
@@ -32,10 +33,11 @@ fn log_out(caller: SignedIn<Text>, request: Request) -> Response {
   members.log_out(request, caller, database)
 }
 
-// Ten minutes after logging in, a member has to send their password to do this.
+// Classrooms share computers, so even a new session has to send the password.
 fn leave(caller: SignedIn<Text>, request: Request) -> Response {
   password = account.password_if_sent(request)
-  members.confirm_caller(request, caller, password, database, grace: 600s)
+    else fail error.forbidden("the password is wrong", code: "bad_password")
+  members.confirm_password(request, caller, password, database)
 
   // Their rows go in the same change, so that no code or seat outlasts the account.
   database.write(request, caller, (state, tx) => {

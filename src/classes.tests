@@ -407,7 +407,7 @@ test "a trainee who deletes their account is withdrawn at once, and their code s
 
     // With a slow disk, anything that's left for a second change would still be waiting.
     set_disk_fault(:slow(1s))
-    expect bob.client.delete("/me").status() == 204
+    expect leave_as(bob.client, "bob").status() == 204
     seen = tia.get(class.path)
     expect tia.get(bob.game).status() == 404
     expect row(seen, "name") == "Ann Cam Bob Dan Fay" and row(seen, "rank") == "1 2 null null null"
@@ -435,7 +435,8 @@ test "deleting a class or its trainer ends its codes at once, and frees its game
 
     set_disk_fault(:slow(1s))
     is_leaving = each(false, true)
-    expect tia.delete(if is_leaving { "/me" } else { class.path }).status() == 204
+    deleted = if is_leaving { leave_as(tia, "tia") } else { tia.delete(class.path) }
+    expect deleted.status() == 204
     expect dan.client.get(dan.game).json_at("class") == "null"
     expect tia.get(dan.game).status() == if is_leaving { 401 } else { 404 }
     expect take_seat(eve, class.codes[each(0, 4)]).status() == 404
@@ -470,8 +471,9 @@ test "a trainer's account and class are only deleted with her password, however 
 test "nothing of a class is kept once all of its members have left" {
   with_server(() => {
     January { tia, ann, bob, cam, dan, .. } = begin_january()
-    for person in [tia, ann.client, bob.client, cam.client, dan.client] {
-      expect person.with_header("idempotency-key", "k").delete("/me").status() == 204
+    names = ["tia", "ann", "bob", "cam", "dan"]
+    for at, person in [tia, ann.client, bob.client, cam.client, dan.client] {
+      expect leave_as(person.with_header("idempotency-key", "k"), names[at]).status() == 204
     }
 
     expect stored_rows("classes").is_empty() and stored_rows("games").is_empty()

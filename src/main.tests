@@ -516,10 +516,17 @@ fn set_up_customer(name: Str) -> Customer {
 
 fn set_up_trainer(name: Str) -> Customer {
   customer = set_up_customer(name)
-  class = start_class(customer.people[0], "{name}'s class", ["{name}'s trainee", "{name}'s spare"])
+  seats = ["{name}'s trainee", "{name}'s spare", "{name}'s dropout"]
+  class = start_class(customer.people[0], "{name}'s class", seats)
   trainee = sign_up("{name}-trainee")
   seated = take_seat(trainee, class.text_at("seats.0.code"))
   _ = drill(trainee, "/games/{seated.text_at("id")}", "H2")  // This one can still be canceled.
+
+  // This one has the trainee's password, so that a copy of its request can delete her too.
+  form = "name={name}-dropout&password={name}-trainee+password"
+  dropout = as_user("{name}-dropout").with_login(anonymous().post("/join", form, :form))
+  _ = take_seat(dropout, class.text_at("seats.2.code"))
+  _ = leave_as(dropout, "{name}-trainee")
 
   closed = start_class(customer.people[0], "{name}'s last class", ["{name}'s graduate"])
   _ = customer.people[0].post("/classes/{closed.text_at("id")}/close", "")
@@ -543,5 +550,20 @@ test "an old session needs the password to delete the account" with scenarios {
     expect ann.delete("/me").status() == 403
     expect ann.call("DELETE", "/me", `{"password":"bo password"}`).status() == 403
     expect ann.call("DELETE", "/me", `{"password":"ann password"}`).status() == 204
+  })
+}
+
+test "no other kind of value passes for the password, and a refusal changes nothing"
+    with scenarios {
+  with_server(() => {
+    ann = sign_up("ann")
+    _ = start_game(ann)
+    saved = stored_rows()
+    for body in [`{}`, `{"password":null}`, `{"password":""}`, `{"password":true}`] {
+      refused = ann.call("DELETE", "/me", body)
+      expect refused.status() == 403 and refused.text_at("error") == "bad_password"
+    }
+
+    expect stored_rows() == saved
   })
 }
