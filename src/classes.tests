@@ -342,6 +342,52 @@ test "closing is final, ends play, and shows every trainee the standings" {
   })
 }
 
+// Tia starts a class, and each of these trainees takes their seat.
+fn begin_class(names: [Text]) -> (TestClient, Started, List<Trainee>) {
+  tia = sign_up("tia")
+  class = started(start_class(tia, "January", names))
+  (tia, class, List.filled_by(names.size, at => enroll(names[at].lower_ascii(), class.codes[at])))
+}
+
+fn Trainee.order(self, plot: Str) { expect drill(@client, @game, plot).status() == 201 }
+
+test "closing ranks a game that stopped after the last ship, but not one that stopped before" {
+  with_server(() => {
+    (tia, class, trainees) = begin_class(["Cam", "Bob", "Ann"])
+    (cam, bob, ann) = (trainees[0], trainees[1], trainees[2])
+    cam.play_weeks(1, 10)
+    bob.order("H2")
+    bob.play_weeks(1, 12)
+    ann.play_weeks(1, 11)
+
+    open = tia.get(class.path)
+    expect row(open, "name") == "Bob Cam Ann" and row(open, "rank") == "1 null null"
+    expect row(open, "status") == "finished playing playing"
+
+    closed = close_class(tia, class)
+    expect row(closed, "name") == "Ann Bob Cam" and row(closed, "rank") == "1 2 null"
+    expect row(closed, "status") == "finished finished playing"
+    expect row(closed, "weeks_played") == "11 12 10"
+    expect row(closed, "profit") == "-1080000 -1100000 -780000"
+    expect conflict(play(ann.client, ann.game, 12)) == "class_closed"
+  })
+}
+
+test "nothing that's ordered or scheduled for an unplayed week 12 counts" {
+  with_server(() => {
+    (tia, class, trainees) = begin_class(["Ann", "Bob"])
+    (ann, bob) = (trainees[0], trainees[1])
+    ann.play_weeks(1, 11)
+    ann.order("A1")
+    expect schedule(ann.client, ann.game, [(12, strip_c6)]).status() == 200
+    bob.play_weeks(1, 12)
+
+    closed = close_class(tia, class)
+    expect row(closed, "rank") == "1 1" and row(closed, "profit") == "-1080000 -1080000"
+    expect row(closed, "open_plots") == "0 0"
+  })
+}
+
 test "only its player cancels a class's borehole, and only until the class closes" {
   with_server(() => {
     tia = sign_up("tia")
