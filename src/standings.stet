@@ -83,6 +83,16 @@ pub fn shown_to(person: Str, class: Class, scores: [Score?]) -> List<Standing> {
   // Otherwise every seat is shown.
   claim if person == class.trainer or class.is_closed { result.size == class.seats.size }
 
+  // Closing strands nobody who played until the last ship sailed, and ranks nobody who didn't.
+  claim every standing in result {
+    if standing.weeks_played is some(weeks) {
+      is_finished = weeks >= if class.is_closed { 11 } else { 12 }
+      (standing.status is :finished) == is_finished
+        and (standing.rank is not none)
+          == (is_finished and (person == class.trainer or class.is_closed))
+    }
+  }
+
   is_trainer = person == class.trainer
   sees_all = is_trainer or class.is_closed
   var shown = List<Standing>()

@@ -7,13 +7,14 @@ import ./work { Dig, Haul, Order, Replant }
 
 // With so few profits, ties are common.
 type Profit = Int where -1 <= it <= 2
-type Fate = empty | withdrawn | playing(Profit) | finished(Profit)
+type Weeks = Int where 9 <= it <= 12
+type Fate = empty | withdrawn | seated(Weeks, Profit)
 type Fates = List<Fate> where it.size <= 8
 
 const any_plateau = plateau.seeded(0)
 
 // Seat number `at` is named "at", as is whoever takes it.
-fn class_with(fates: [Fate]) -> Class {
+fn class_with(fates: [Fate], is_closed: Bool) -> Class {
   trainees: List<(Name, Text)> = List.filled_by(fates.size, at => ("{at}", "code {at}"))
   var made = Class("tia", Moment.epoch(), "January", any_plateau, trainees)
   for at, fate in fates {
@@ -22,6 +23,7 @@ fn class_with(fates: [Fate]) -> Class {
     }
   }
 
+  if is_closed { made.close() }
   made
 }
 
@@ -29,31 +31,39 @@ fn score_for(fate: Fate) -> Score? {
   land = Land { open_plots: 0, restored_plots: 0 }
   match fate {
     :empty | :withdrawn => none
-    :playing(profit) => Score { weeks_played: 11, profit, ships_on_grade: 0, land }
-    :finished(profit) => Score { weeks_played: 12, profit, ships_on_grade: 0, land }
+    :seated(weeks_played, profit) => Score { weeks_played, profit, ships_on_grade: 0, land }
+  }
+}
+
+// Returns none if the seat isn't ranked.
+fn final_profit(fate: Fate, is_closed: Bool) -> Int? {
+  match fate {
+    :seated(12, profit) => profit
+    :seated(11, profit) if is_closed => profit
+    else => none
   }
 }
 
 // Hands out the places as a judge would: each profit in turn from the top, and then everyone else.
-fn judged(fates: [Fate]) -> List<(Text, Int?)> {
+fn judged(fates: [Fate], is_closed: Bool) -> List<(Text, Int?)> {
   var listed = List<(Text, Int?)>()
   for profit in reverse -1..3 {
     place = listed.size + 1
     for at, fate in fates {
-      if fate == :finished(profit) { listed.push(("{at}", place)) }
+      if final_profit(fate, is_closed) == profit { listed.push(("{at}", place)) }
     }
   }
 
   for at, fate in fates {
-    if fate is not :finished(_) { listed.push(("{at}", none)) }
+    if final_profit(fate, is_closed) is none { listed.push(("{at}", none)) }
   }
 
   listed
 }
 
-test "the standings agree with a plain model" (fates: Fates) {
-  shown = shown_to("tia", class_with(fates), fates.map(score_for))
-  expect shown.map(standing => (standing.name, standing.rank)) == judged(fates)
+test "the standings agree with a plain model" (fates: Fates, is_closed: Bool) {
+  shown = shown_to("tia", class_with(fates, is_closed), fates.map(score_for))
+  expect shown.map(standing => (standing.name, standing.rank)) == judged(fates, is_closed)
 }
 
 test "a score counts the ships that were on grade, and the land" {
