@@ -83,6 +83,8 @@ api $U/seats --json '{"code": "…"}'   # as Ann, with her code
 
 **The trainer** can `GET` anything under the path of a class's game, and sees every seat. A seat is `empty`, `playing`, `finished` or `withdrawn`, which means that its account was deleted. It has its `game`, `weeks_played`, `profit`, `ships_on_grade`, `open_plots`, `restored_plots` and `rank`, which are null without a game. Finished games come first, ranked by profit, and ties share a rank. The rest are in the trainer's order.
 
+**A game is finished** once all 12 weeks are played. In a closed class, 11 are enough, and it's ranked by the profit that it has. Nothing that's scheduled or ordered for its week 12 counts.
+
 **A trainee** sees no code, and no game id but their own. Until the class closes, they see only their own seat, with no rank. They get 403 if they try to close or delete the class, and outsiders get 404.
 
 **Closing** is final. Drilling, canceling, scheduling and playing then get `class_closed`, and the trainer and the trainees can see the real ground. Until then, asking for it gets `class_open`.
@@ -160,7 +162,8 @@ These are proved for every call that doesn't panic. The proofs trust the store, 
 - No write edits a game while its class is closed. Finding a game's class, or a code's, is only tested.
 - The standings give a trainee no code, and nobody else's game id. While the class is open, they give no rank, and no name but the trainee's own. It's only tested that a seat's figures are those of its own game, and that a reply about a class gives away nothing beyond these standings.
 - The debrief shows just the ground of a closed class that the caller belongs to.
-- Of two finished games, the one with more profit has the better rank, and equal profits have the same. No other game has one. Putting those ranks on the seats, and the seats in order, is only tested.
+- A game is shown as finished just when it has played 12 weeks, or 11 in a closed class. Wherever ranks are shown, each finished game has one, and no other game does.
+- Of two finished games, the one with more profit has the better rank, and equal profits have the same. Putting the right rank on each seat, and the seats in order, is only tested.
 
 The compiler checks that only the route that plays a week and the debrief can look inside a real plateau. The rules on a game's past, on whose games a write changes and on how a class changes are also checked at run time, on every write. The limits of 100 games and 20 classes are only checked there, and so is the rule that a new game on an invented plateau has a seat. Each invented plateau's ore is checked before it's used.
 

@@ -17,20 +17,26 @@ pub fn score_of(game: Game) -> Score {
   }
 }
 
-fn Score.is_final(self) -> Bool { @weeks_played == season_weeks }
+// No ship sails in the last week, so closing a class lets a game finish without it.
+fn Score.is_final(self, is_closed: Bool) -> Bool {
+  @weeks_played >= if is_closed { season_weeks - 1 } else { season_weeks }
+}
 
 // Ties share a rank, as in 1, 1, 3.
-fn rank_among(scores: [Score?], own: Score) -> Int? {
-  claim (result is not none) == (own.weeks_played == 12)
+fn rank_among(scores: [Score?], own: Score, is_closed: Bool) -> Int? {
+  claim (result is not none) == (own.weeks_played >= if is_closed { 11 } else { 12 })
 
-  if not own.is_final() { return none }
-  1 + scores.count(each => each is some(other) and other.is_final() and other.profit > own.profit)
+  if not own.is_final(is_closed) { return none }
+  1 + scores.count(
+    each => each is some(other) and other.is_final(is_closed) and other.profit > own.profit
+  )
 }
 
 // Among finished games, more profit always means a better rank, and equal profit an equal one.
-pub proof fn ranks_follow_profit(scores: [Score?], one: Score, other: Score) {
+pub proof fn ranks_follow_profit(scores: [Score?], one: Score, other: Score, is_closed: Bool) {
   require scores.has(one) and scores.has(other)
-  claim if rank_among(scores, one) is some(first) and rank_among(scores, other) is some(second) {
+  claim if rank_among(scores, one, is_closed) is some(first)
+      and rank_among(scores, other, is_closed) is some(second) {
     (first < second) == (one.profit > other.profit)
   }
 }
@@ -38,9 +44,9 @@ pub proof fn ranks_follow_profit(scores: [Score?], one: Score, other: Score) {
 pub type Status = empty | playing | finished | withdrawn
 
 // Only deleting an account can take a game away from its seat.
-fn status_of(seat: Seat, score: Score?) -> Status {
+fn status_of(seat: Seat, score: Score?, is_closed: Bool) -> Status {
   match score {
-    some(known) => if known.is_final() { :finished } else { :playing }
+    some(known) => if known.is_final(is_closed) { :finished } else { :playing }
     none => if seat.taker is none { :empty } else { :withdrawn }
   }
 }
@@ -102,14 +108,18 @@ pub fn shown_to(person: Str, class: Class, scores: [Score?]) -> List<Standing> {
     shown.push(Standing {
       name: seat.name,
       code: if is_trainer { seat.code } else { none },
-      status: status_of(seat, score),
+      status: status_of(seat, score, class.is_closed),
       game: if score is not none and (is_trainer or is_own) { seat.taker?.game } else { none },
       weeks_played: score?.weeks_played,
       profit: score?.profit,
       ships_on_grade: score?.ships_on_grade,
       open_plots: score?.land.open_plots,
       restored_plots: score?.land.restored_plots,
-      rank: if sees_all and score is some(own) { rank_among(scores, own) } else { none },
+      rank: if sees_all and score is some(own) {
+        rank_among(scores, own, class.is_closed)
+      } else {
+        none
+      },
     })
   }
 
