@@ -42,7 +42,7 @@ test "a class starts with a seat and a code for each trainee, and only its train
     expect reply.status() == 201
     expect column(reply, "name") == [`"Ann"`, `"Bob"`, `"Cam"`, `"Dan"`, `"Fay"`]
     expect reply.json_at("seats.0").replace(class.codes[0], "CODE")
-      == `{"name":"Ann","code":"CODE","status":"empty","game":null,"weeks_played":null,"profit":null,"ships_on_grade":null,"open_plots":null,"restored_plots":null,"rank":null}`
+      == `{"name":"Ann","code":"CODE","status":"empty","game":null,"weeks_played":null,"profit":null,"ships_on_grade":null,"open_plots":null,"restored_plots":null,"boreholes_drilled":null,"rank":null}`
     expect column(reply, "status") == List.filled(5, `"empty"`)
     expect Set.of(class.codes).size == 5 and class.codes.all(code => code.size == 32)
     expect tia.get(class.path).body == reply.body
@@ -270,7 +270,7 @@ test "a trainer sees the standings, while a trainee in an open class sees only t
     january = begin_january()
     January { class, tia, ann, bob, cam, dan, .. } = january
     expect ann.client.get(class.path).json_at("seats").replace(ann.game_id(), "GAME")
-      == `[{"name":"Ann","code":null,"status":"playing","game":GAME,"weeks_played":1,"profit":-20000,"ships_on_grade":0,"open_plots":0,"restored_plots":0,"rank":null}]`
+      == `[{"name":"Ann","code":null,"status":"playing","game":GAME,"weeks_played":1,"profit":-20000,"ships_on_grade":0,"open_plots":0,"restored_plots":0,"boreholes_drilled":1,"rank":null}]`
 
     january.play_on()
     seen = tia.get(class.path)
@@ -281,6 +281,7 @@ test "a trainer sees the standings, while a trainee in an open class sees only t
     expect row(seen, "rank") == "1 1 3 null null"
     expect row(seen, "open_plots") == "0 0 1 0 null"
     expect row(seen, "ships_on_grade") == "0 0 0 0 null"
+    expect row(seen, "boreholes_drilled") == "1 1 0 0 null"
     expect row(seen, "code") == class.codes.join(" ")
     expect column(seen, "game") == [ann, bob, cam, dan].map(each => each.game_id()) + ["null"]
 
@@ -333,7 +334,9 @@ test "closing is final, ends play, and shows every trainee the standings" {
     }
 
     seen = ann.client.get(class.path)
-    for field in ["name", "status", "weeks_played", "profit", "open_plots", "rank"] {
+    for field in [
+      "name", "status", "weeks_played", "profit", "open_plots", "boreholes_drilled", "rank",
+    ] {
       expect column(seen, field) == column(closed, field)
     }
 
@@ -384,7 +387,21 @@ test "nothing that's ordered or scheduled for an unplayed week 12 counts" {
 
     closed = close_class(tia, class)
     expect row(closed, "rank") == "1 1" and row(closed, "profit") == "-1080000 -1080000"
-    expect row(closed, "open_plots") == "0 0"
+    expect row(closed, "open_plots") == "0 0" and row(closed, "boreholes_drilled") == "0 0"
+  })
+}
+
+test "a seat counts the boreholes in the weeks that it has played" {
+  with_server(() => {
+    tia = sign_up("tia")
+    class = started(start_class(tia, "January", ["Ann", "Bob"]))
+    ann = enroll("ann", class.codes[0])
+    for letter in "ABCDEFGHI".chars { ann.order("{letter}1") }
+    expect row(tia.get(class.path), "boreholes_drilled") == "0 null"
+
+    ann.play_weeks(1, 1)
+    seen = tia.get(class.path)
+    expect row(seen, "boreholes_drilled") == "7 null" and row(seen, "profit") == "-140000 null"
   })
 }
 
@@ -458,7 +475,7 @@ test "a trainee who deletes their account is withdrawn at once, and their code s
     expect tia.get(bob.game).status() == 404
     expect row(seen, "name") == "Ann Cam Bob Dan Fay" and row(seen, "rank") == "1 2 null null null"
     expect seen.json_at("seats.2").replace(class.codes[1], "CODE")
-      == `{"name":"Bob","code":"CODE","status":"withdrawn","game":null,"weeks_played":null,"profit":null,"ships_on_grade":null,"open_plots":null,"restored_plots":null,"rank":null}`
+      == `{"name":"Bob","code":"CODE","status":"withdrawn","game":null,"weeks_played":null,"profit":null,"ships_on_grade":null,"open_plots":null,"restored_plots":null,"boreholes_drilled":null,"rank":null}`
 
     set_disk_fault(:ok)
     namesake = sign_up("bob")

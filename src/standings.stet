@@ -6,14 +6,28 @@ import ./game { Game }
 import ./outcome { Land }
 
 // All that classmates ever learn of a game.
-pub data Score { weeks_played: Int, profit: Int, ships_on_grade: Int, land: Land }
+pub data Score {
+  weeks_played: Int,
+  profit: Int,
+  ships_on_grade: Int,
+  land: Land,
+  boreholes_drilled: Int,
+}
 
 pub fn score_of(game: Game) -> Score {
+  // A hole counts once its week has been played, whether or not its result is back.
+  claim result.boreholes_drilled
+    == game.survey.boreholes.count(hole => hole.drilled_on <= 7 * game.reports.size)
+
+  // So the trainer is never told of fewer holes than the player has results from.
+  claim result.boreholes_drilled >= game.survey.boreholes.count(hole => hole.core is not none)
+
   Score {
     weeks_played: game.weeks_played(),
     profit: game.profit(),
     ships_on_grade: game.reports.count(report => report.outcome.sailing?.is_on_grade == true),
     land: outcome.land_of(game.mine),
+    boreholes_drilled: game.survey.drilled_count(),
   }
 }
 
@@ -61,6 +75,7 @@ pub data Standing {
   ships_on_grade: Int?,
   open_plots: Int?,
   restored_plots: Int?,
+  boreholes_drilled: Int?,
   rank: Int?,
 }
 
@@ -115,6 +130,7 @@ pub fn shown_to(person: Str, class: Class, scores: [Score?]) -> List<Standing> {
       ships_on_grade: score?.ships_on_grade,
       open_plots: score?.land.open_plots,
       restored_plots: score?.land.restored_plots,
+      boreholes_drilled: score?.boreholes_drilled,
       rank: if sees_all and score is some(own) {
         rank_among(scores, own, class.is_closed)
       } else {

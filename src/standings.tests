@@ -31,7 +31,13 @@ fn score_for(fate: Fate) -> Score? {
   land = Land { open_plots: 0, restored_plots: 0 }
   match fate {
     :empty | :withdrawn => none
-    :seated(weeks_played, profit) => Score { weeks_played, profit, ships_on_grade: 0, land }
+    :seated(weeks_played, profit) => Score {
+      weeks_played,
+      profit,
+      ships_on_grade: 0,
+      land,
+      boreholes_drilled: 0,
+    }
   }
 }
 

@@ -144,6 +144,10 @@ fn Survey.cancels_one_of(self, earlier: Survey) -> Bool {
     }
 }
 
+pub fn Survey.drilled_count(self) -> Int {
+  @boreholes.count(hole => hole.drilled_on <= @days_passed)
+}
+
 // The results that have come back.
 pub fn Survey.samples(self) -> List<Sample> {
   claim every sample in result {
