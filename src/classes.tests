@@ -391,7 +391,7 @@ test "nothing that's ordered or scheduled for an unplayed week 12 counts" {
   })
 }
 
-test "a seat counts the boreholes in the weeks that it has played" {
+test "a seat counts the boreholes in the weeks that it has played, and keeps them once withdrawn" {
   with_server(() => {
     tia = sign_up("tia")
     class = started(start_class(tia, "January", ["Ann", "Bob"]))
@@ -402,6 +402,10 @@ test "a seat counts the boreholes in the weeks that it has played" {
     ann.play_weeks(1, 1)
     seen = tia.get(class.path)
     expect row(seen, "boreholes_drilled") == "7 null" and row(seen, "profit") == "-140000 null"
+
+    expect leave_as(ann.client, "ann").status() == 204
+    left = tia.get(class.path)
+    expect row(left, "boreholes_drilled") == "7 null" and row(left, "profit") == "-140000 null"
   })
 }
 
@@ -486,6 +490,52 @@ test "a trainee who deletes their account is withdrawn at once, and their code s
     debriefed = ann.client.get(class.path)
     expect row(debriefed, "name") == row(seen, "name")
       and row(debriefed, "rank") == row(seen, "rank")
+  })
+}
+
+test "a spare code that was used to drill every plot leaves a trace" {
+  with_server(() => {
+    (tia, class, trainees) = begin_class(["Cy", "Ann"])
+    (cy, ann) = (trainees[0], trainees[1])
+    for plot in grid.all_plots() { cy.order("{plot}") }
+    cy.play_weeks(1, 12)
+    expect leave_as(cy.client, "cy").status() == 204
+
+    seat = tia.get(class.path).json_at("seats.0")
+    expect seat.replace(class.codes[0], "CODE")
+      == `{"name":"Cy","code":"CODE","status":"withdrawn","game":null,"weeks_played":12,"profit":-2680000,"ships_on_grade":0,"open_plots":0,"restored_plots":0,"boreholes_drilled":80,"rank":null}`
+    expect tia.get(cy.game).status() == 404 and stored_rows("games").size == 1
+    expect conflict(take_seat(sign_up("eve"), class.codes[0])) == "seat_taken"
+    expect row(ann.client.get(class.path), "name") == "Ann"
+
+    kill()
+    scenarios.start([])
+    wait(1h)  // The task that clears up after a removed member runs meanwhile.
+    expect tia.get(class.path).json_at("seats.0") == seat
+    expect close_class(tia, class).json_at("seats.0") == seat
+    expect ann.client.get(class.path).json_at("seats.0")
+      == seat.replace(json.quote(class.codes[0]), "null")
+  })
+}
+
+// Dee plays 12 idle weeks, and beats Eve, who pays for a borehole. Returns Tia, the class, Eve and
+// Dee.
+fn dee_beats_eve() -> (TestClient, Started, TestClient, TestClient) {
+  (tia, class, trainees) = begin_class(["Eve", "Dee"])
+  trainees[0].order("H2")
+  for trainee in trainees { trainee.play_weeks(1, 12) }
+  (tia, class, trainees[0].client, trainees[1].client)
+}
+
+test "a winner who leaves before the closing keeps her figures, but no rank" {
+  with_server(() => {
+    (tia, class, eve, dee) = dee_beats_eve()
+    expect leave_as(dee, "dee").status() == 204
+    for seen in [tia.get(class.path), close_class(tia, class), eve.get(class.path)] {
+      expect row(seen, "name") == "Eve Dee" and row(seen, "rank") == "1 null"
+      expect row(seen, "status") == "finished withdrawn"
+      expect row(seen, "profit") == "-1100000 -1080000"
+    }
   })
 }
 
