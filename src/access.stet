@@ -9,6 +9,7 @@ import ./class { Class, Seat, Taker }
 import ./game { Game }
 import ./plateau { Plateau }
 import ./refusal { Refusal }
+import ./score { score_of }
 import ./standings { Standing }
 import ./state { database, State }
 import ./survey { NoBorehole }
@@ -191,7 +192,7 @@ pub fn class_standings(state: State, viewer: Viewer, id: Str) -> List<Standing> 
   }
 
   found = class(state, viewer, id)
-  scores = found.seats.map(seat => seated_game(state, seat).map(standings.score_of))
+  scores = found.seats.map(seat => seated_game(state, seat).map(score_of))
   standings.shown_to(viewer.player(), found, scores)
 }
 

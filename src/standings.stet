@@ -1,40 +1,7 @@
 // How a class's seats compare, and how much of that each member is shown.
 import json { Json }
-import ./calendar { season_weeks }
 import ./class { Class, Seat }
-import ./game { Game }
-import ./outcome { Land }
-
-// All that classmates ever learn of a game.
-pub data Score {
-  weeks_played: Int,
-  profit: Int,
-  ships_on_grade: Int,
-  land: Land,
-  boreholes_drilled: Int,
-}
-
-pub fn score_of(game: Game) -> Score {
-  // A hole counts once its week has been played, whether or not its result is back.
-  claim result.boreholes_drilled
-    == game.survey.boreholes.count(hole => hole.drilled_on <= 7 * game.reports.size)
-
-  // So the trainer is never told of fewer holes than the player has results from.
-  claim result.boreholes_drilled >= game.survey.boreholes.count(hole => hole.core is not none)
-
-  Score {
-    weeks_played: game.weeks_played(),
-    profit: game.profit(),
-    ships_on_grade: game.reports.count(report => report.outcome.sailing?.is_on_grade == true),
-    land: outcome.land_of(game.mine),
-    boreholes_drilled: game.survey.drilled_count(),
-  }
-}
-
-// No ship sails in the last week, so closing a class lets a game finish without it.
-fn Score.is_final(self, is_closed: Bool) -> Bool {
-  @weeks_played >= if is_closed { season_weeks - 1 } else { season_weeks }
-}
+import ./score { Score }
 
 // Ties share a rank, as in 1, 1, 3.
 fn rank_among(scores: [Score?], own: Score, is_closed: Bool) -> Int? {

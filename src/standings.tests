@@ -1,9 +1,6 @@
 import ./class { Name, Taker }
-import ./game { Plan }
-import ./grid { Plot }
-import ./ground { Grade, Ground }
+import ./outcome { Land }
 import ./plateau
-import ./work { Dig, Haul, Order, Replant }
 
 // With so few profits, ties are common.
 type Profit = Int where -1 <= it <= 2
@@ -70,30 +67,4 @@ fn judged(fates: [Fate], is_closed: Bool) -> List<(Text, Int?)> {
 test "the standings agree with a plain model" (fates: Fates, is_closed: Bool) {
   shown = shown_to("tia", class_with(fates, is_closed), fates.map(score_for))
   expect shown.map(standing => (standing.name, standing.rank)) == judged(fates, is_closed)
-}
-
-test "a score counts the ships that were on grade, and the land" {
-  (plot, other) = (Plot { index: 0 }, Plot { index: 1 })
-  digs: List<Order> = [
-    :dig(Dig { plot, level: 0, to: :dump }),
-    :dig(Dig { plot, level: 1, to: :stockpile(1) }),
-    :dig(Dig { plot: other, level: 0, to: :topsoil(other) }),
-    :replant(Replant { plot: other }),
-    :dig(Dig { plot: Plot { index: 2 }, level: 0, to: :dump }),
-  ]
-
-  // Ships 1 and 2 buy a part load. Ship 3 turns its load down, and the others sail empty.
-  var played = Game(Moment.epoch())
-  played.reschedule([Plan { week: 1, orders: digs }])
-  for ship in 1..=3 {
-    load = Order.haul(Haul { from: :stockpile(1), to: :ship(ship), tons: 100 })
-    played.reschedule([Plan { week: 2 * ship + 1, orders: [load] }])
-  }
-
-  for week in 1..=12 {
-    _ = played.play(week, Ground(_ => [Grade { alumina: 46, silica: 2 }; 5]))
-  }
-
-  expect score_of(played).ships_on_grade == 2
-  expect score_of(played).land == Land { open_plots: 2, restored_plots: 1 }
 }
