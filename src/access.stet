@@ -77,6 +77,17 @@ pub fn is_on_plateau(state: State, viewer: Viewer, id: Str, expected: Plateau?) 
     and saved.plateau == expected
 }
 
+// Whether the viewer's seat in that class has kept the figures of that game.
+pub fn keeps_figures(viewer: Viewer, stored: Private<Game>, id: Str, joined: Class) -> Bool {
+  joined.seats.all(seat => {
+    if seat.is_taken_by(viewer.player()) and seat.taker?.game == id {
+      stored.read(viewer.reader) is some(played) and seat.withdrawal?.score == score_of(played)
+    } else {
+      true
+    }
+  })
+}
+
 pub spec fn is_playable(stored: Private<Game>) -> Bool {
   if stored.read(private_rows.read_as(stored.owner)) is some(saved) { saved.is_playable() }
 }

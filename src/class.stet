@@ -2,13 +2,18 @@
 import server/store
 import ./plateau { Plateau }
 import ./refusal { Refusal }
+import ./score { Score }
 
 pub type Name = Text where 1 <= it.char_count() <= 40, "must have 1 to 40 characters"
 
 // Who used a seat's code, and the game that it started. This stays once their account is gone.
 pub data Taker { player: Text, game: Text }
 
-pub data Seat { name: Name, code: Text, taker: Taker? }
+// What's left of a seat's game once its taker's account is deleted.
+pub data Withdrawal { score: Score }
+
+// A seat that was withdrawn before figures were kept has no `withdrawal`.
+pub data Seat { name: Name, code: Text, taker: Taker?, withdrawal: Withdrawal? = none }
 
 pub fn Seat.is_taken_by(self, person: Str) -> Bool {
   @taker is some(taker) and taker.player == person

@@ -150,6 +150,14 @@ pub State is saved_state.Stored {
       tx.keeps_rule("a seat's taker gets a new game on its class's plateau", seats_start_games)
     proved require kept_seats
 
+    figures_are_kept = games.all_changes(before.games, ((_, id), earlier, later) => {
+      deleted = earlier else return true
+      class = after.class_of(id) else return true
+      later is not none or access.keeps_figures(viewer, deleted, id, class)
+    })
+
+    tx.guard_rule("a deleted game leaves its figures on its seat", figures_are_kept)
+
     tx.guard_rule(
       "a class's plateau is only played from one of its seats",
       games.all_changes(before.games, ((_, id), earlier, later) => {

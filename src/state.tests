@@ -196,3 +196,7 @@ test "a closed class stays closed, and its seats and games stay as they are" {
     state.games.put(("bo", "bo"), Private("bo", drilled_more))
   }) != is_closed
 }
+
+test "a class's game isn't deleted without a trace" {
+  expect not is_allowed_in_class("bo", each(false, true), state => state.games.remove(("bo", "bo")))
+}
