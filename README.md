@@ -81,9 +81,11 @@ api $U/seats --json '{"code": "…"}'   # as Ann, with her code
 
 **A code** starts one game on that plateau, ever, and the game's summary has the `class`. An unknown code gets 404. Otherwise a refusal is the first of `class_closed`, `own_class`, `seat_taken` and `already_seated`, and doesn't use the code up. A class's game can't be deleted (`in_a_class`), except with its player's account.
 
-**The trainer** can `GET` anything under the path of a class's game, and sees every seat. A seat is `empty`, `playing`, `finished` or `withdrawn`, which means that its account was deleted. It has its `game`, `weeks_played`, `profit`, `ships_on_grade`, `open_plots`, `restored_plots`, `boreholes_drilled` and `rank`, which are null without a game. A borehole counts once its week is played, even if its result isn't back. Finished games come first, ranked by profit, and ties share a rank. The rest are in the trainer's order.
+**The trainer** can `GET` anything under the path of a class's game, and sees every seat. A seat is `empty`, `playing`, `finished` or `withdrawn`, which means that its account was deleted. It has its `game`, its `rank` and six figures: `weeks_played`, `profit`, `ships_on_grade`, `open_plots`, `restored_plots` and `boreholes_drilled`. All are null for an empty seat. A borehole counts once its week is played, even if its result isn't back. Finished games come first, ranked by profit, and ties share a rank. The rest are in the trainer's order.
 
 **A game is finished** once all 12 weeks are played. In a closed class, 11 are enough, and it's ranked by the profit that it has. Nothing that's scheduled or ordered for its week 12 counts.
+
+**A withdrawn seat** keeps the figures that it had when the account was deleted, until the class is deleted. Its game goes with the account, so its `game` is null, and its code stays used. It has no rank, and no effect on anyone else's.
 
 **A trainee** sees no code, and no game id but their own. Until the class closes, they see only their own seat, with no rank. They get 403 if they try to close or delete the class, and outsiders get 404.
 

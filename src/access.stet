@@ -236,3 +236,14 @@ pub fn take_seat(edit state: State, viewer: Viewer, code: Str, id: Str, now: Mom
   prove is_on_plateau(state, viewer, id, unjoined.plateau)
   started
 }
+
+// Leaves the figures of the viewer's game on their seat in that class, if they have both.
+pub fn withdraw(edit state: State, viewer: Viewer, class_id: Str) {
+  var left = state.classes.get(class_id) else return
+  at = left.seats.find_where(seat => seat.is_taken_by(viewer.player())) else return
+  taker = left.seats[at].taker else return
+  stored = state.games.get(viewer.key(taker.game)) else return
+  played = read_game(viewer, stored) else panic("a game is saved under its own player")
+  left.withdraw(at, score_of(played))
+  state.classes.put(class_id, left)
+}

@@ -84,15 +84,25 @@ pub fn Class.take_seat(edit self, at: Int, take taker: Taker) {
 
 pub fn Class.close(edit self) { @is_closed = true }
 
-// Whether this is the same class, on the same plateau, and every code that was used still is. Once
-// it's closed, it stays as it is.
+// `score` is that of the seat's game, which is about to be deleted.
+pub fn Class.withdraw(edit self, at: Int, score: Score) {
+  require 0 <= at < @seats.size and @seats[at].withdrawal is none
+
+  @seats[at].withdrawal = Withdrawal { score }
+}
+
+// Whether this is the same class, on the same plateau, with every code that was used and all the
+// figures that were kept. Once it's closed, it stays as it is, except that a seat may be withdrawn.
 pub fn Class.continues(self, earlier: Class) -> Bool {
   @trainer == earlier.trainer
     and @plateau == earlier.plateau
-    and (not earlier.is_closed or (@is_closed and @seats == earlier.seats))
+    and (not earlier.is_closed or @is_closed)
     and @seats.size == earlier.seats.size
     and every at, seat in @seats {
       was = earlier.seats[at]
-      seat.code == was.code and (was.taker is none or seat.taker == was.taker)
+      seat.code == was.code
+        and (was.taker is none or seat.taker == was.taker)
+        and (was.withdrawal is none or seat.withdrawal == was.withdrawal)
+        and (not earlier.is_closed or seat == Seat { ..was, withdrawal: seat.withdrawal })
     }
 }

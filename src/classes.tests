@@ -479,7 +479,7 @@ test "a trainee who deletes their account is withdrawn at once, and their code s
     expect tia.get(bob.game).status() == 404
     expect row(seen, "name") == "Ann Cam Bob Dan Fay" and row(seen, "rank") == "1 2 null null null"
     expect seen.json_at("seats.2").replace(class.codes[1], "CODE")
-      == `{"name":"Bob","code":"CODE","status":"withdrawn","game":null,"weeks_played":null,"profit":null,"ships_on_grade":null,"open_plots":null,"restored_plots":null,"boreholes_drilled":null,"rank":null}`
+      == `{"name":"Bob","code":"CODE","status":"withdrawn","game":null,"weeks_played":12,"profit":-1100000,"ships_on_grade":0,"open_plots":0,"restored_plots":0,"boreholes_drilled":1,"rank":null}`
 
     set_disk_fault(:ok)
     namesake = sign_up("bob")

@@ -73,7 +73,7 @@ pub fn shown_to(person: Str, class: Class, scores: [Score?]) -> List<Standing> {
 
   // Closing strands nobody who played until the last ship sailed, and ranks nobody who didn't.
   claim every standing in result {
-    if standing.weeks_played is some(weeks) {
+    if standing.status is not :withdrawn and standing.weeks_played is some(weeks) {
       is_finished = weeks >= if class.is_closed { 11 } else { 12 }
       (standing.status is :finished) == is_finished
         and (standing.rank is not none)
@@ -87,17 +87,18 @@ pub fn shown_to(person: Str, class: Class, scores: [Score?]) -> List<Standing> {
   for at, seat in class.seats {
     (score, is_own) = (scores[at], seat.is_taken_by(person))
     if not sees_all and not is_own { continue }
+    figures = score else seat.withdrawal?.score
     shown.push(Standing {
       name: seat.name,
       code: if is_trainer { seat.code } else { none },
       status: status_of(seat, score, class.is_closed),
       game: if score is not none and (is_trainer or is_own) { seat.taker?.game } else { none },
-      weeks_played: score?.weeks_played,
-      profit: score?.profit,
-      ships_on_grade: score?.ships_on_grade,
-      open_plots: score?.land.open_plots,
-      restored_plots: score?.land.restored_plots,
-      boreholes_drilled: score?.boreholes_drilled,
+      weeks_played: figures?.weeks_played,
+      profit: figures?.profit,
+      ships_on_grade: figures?.ships_on_grade,
+      open_plots: figures?.land.open_plots,
+      restored_plots: figures?.land.restored_plots,
+      boreholes_drilled: figures?.boreholes_drilled,
       rank: if sees_all and score is some(own) {
         rank_among(scores, own, class.is_closed)
       } else {

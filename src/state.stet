@@ -66,9 +66,14 @@ pub proof fn new_state_is_valid() { claim State {}.is_valid() }
 
 pub const database = saved_state.Database<State>.new()
 
-// Deletes a removed member's games, and the classes that they train. It runs as that member.
+// Deletes a removed member's games and the classes that they train, and withdraws their seats. It
+// runs as that member, and may run again once they've gone.
 pub fn State.remove_member(edit self, edit tx: Tx, _member_id: Str) {
   State { games: _, classes: _ } = self  // A new table won't compile until it's listed here.
+  for id in @classes.all_with_key(it => it.member, tx.user_id).keys() {
+    access.withdraw(edit self, access.writer_for(tx), id)
+  }
+
   _ = @games.remove_range(:under(tx.user_id))
   for id in @classes.all_with_key(it => it.trainer, tx.user_id).keys() { @classes.remove(id) }
 }

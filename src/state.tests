@@ -4,6 +4,7 @@ import ./class { Taker }
 import ./grid { Plot }
 import ./ground { Grade, Ground }
 import ./plateau
+import ./score { Score }
 
 // Returns whether the rules let `user_id` make this edit, starting from a State in which Ann has
 // one game.
@@ -197,6 +198,16 @@ test "a closed class stays closed, and its seats and games stay as they are" {
   }) != is_closed
 }
 
-test "a class's game isn't deleted without a trace" {
-  expect not is_allowed_in_class("bo", each(false, true), state => state.games.remove(("bo", "bo")))
+const unplayed = score.score_of(Game(Moment.epoch()))
+
+fn withdraw_bo(edit state: State, kept: Score) {
+  _ = state.classes.update("c", class => class.withdraw(1, kept))
+}
+
+test "a class's game is only deleted if its seat keeps its true figures" {
+  kept = each(none, some(unplayed), some(Score { ..unplayed, boreholes_drilled: 1 }))
+  expect is_allowed_in_class("bo", each(false, true), state => {
+    if kept is some(figures) { withdraw_bo(edit state, figures) }
+    state.games.remove(("bo", "bo"))
+  }) == (kept == unplayed)
 }
