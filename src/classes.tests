@@ -539,6 +539,25 @@ test "a winner who leaves before the closing keeps her figures, but no rank" {
   })
 }
 
+test "a winner who leaves after the closing keeps her rank and her place" {
+  with_server(() => {
+    (tia, class, eve, dee) = dee_beats_eve()
+    _ = close_class(tia, class)
+    expect leave_as(dee, "dee").status() == 204
+
+    if each(false, true) {
+      kill()
+      scenarios.start([])
+    }
+
+    for seen in [tia.get(class.path), eve.get(class.path), close_class(tia, class)] {
+      expect row(seen, "name") == "Dee Eve" and row(seen, "rank") == "1 2"
+      expect row(seen, "status") == "withdrawn finished" and seen.json_at("seats.0.game") == "null"
+      expect row(seen, "profit") == "-1080000 -1100000"
+    }
+  })
+}
+
 test "deleting a class or its trainer ends its codes at once, and frees its games" {
   with_server(() => {
     (january, eve) = (begin_january(), sign_up("eve"))
