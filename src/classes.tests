@@ -558,6 +558,65 @@ test "a winner who leaves after the closing keeps her rank and her place" {
   })
 }
 
+const figures = [
+  "weeks_played", "profit", "ships_on_grade", "open_plots", "restored_plots", "boreholes_drilled",
+]
+
+// Each seat's name and figures, in the order of the list.
+fn figures_in(class: Reply) -> List<List<Text>> {
+  List.filled_by(class.int_at("seats.size"), at => {
+    [class.text_at("seats.{at}.name")] + figures.map(field => class.json_at("seats.{at}.{field}"))
+  })
+}
+
+// Near the end of the season, and with few holes, games are often ranked and often tie.
+type WeeksShort = Int where 0 <= it <= 2
+type HoleCount = Int where 0 <= it <= 2
+data Season { weeks_short: WeeksShort, holes: HoleCount }
+
+type Who = Int where 0 <= it < 3
+type Event = play(Who) | delete_game(Who) | leave(Who) | close | restart
+type Events = List<Event> where it.size <= 4
+
+test "leaving changes no figures, and once a class is closed nothing changes its results" (
+  seasons: [Season; 3],
+  while_open: Events,
+  once_closed: Events,
+) {
+  with_server(() => {
+    names: List<Text> = ["ann", "bob", "cam"]
+    (tia, class, trainees) = begin_class(names)
+    for at, trainee in trainees {
+      for plot in grid.all_plots()[..seasons[at].holes] { trainee.order("{plot}") }
+      trainee.play_weeks(1, 12 - seasons[at].weeks_short)
+    }
+
+    for event in while_open + [Event.close] + once_closed {
+      before = tia.get(class.path)
+      match event {
+        :play(who) => for week in 11..=12 {
+          _ = play(trainees[who].client, trainees[who].game, week)
+        }
+        :delete_game(who) => _ = trainees[who].client.delete(trainees[who].game)
+        :leave(who) => expect leave_as(trainees[who].client, names[who]).status() is 204 | 401
+        :close => _ = close_class(tia, class)
+        :restart => {
+          kill()
+          scenarios.start([])
+        }
+      }
+
+      after = tia.get(class.path)
+      if before.json_at("is_closed") == "true" {
+        expect figures_in(after) == figures_in(before)
+        expect column(after, "rank") == column(before, "rank")
+      } else if event is not :play(_) {
+        expect figures_in(after).sorted() == figures_in(before).sorted()
+      }
+    }
+  })
+}
+
 test "deleting a class or its trainer ends its codes at once, and frees its games" {
   with_server(() => {
     (january, eve) = (begin_january(), sign_up("eve"))
