@@ -19,6 +19,7 @@ None.
 13. The rig drills at most one hole a day, in the order that I asked, and each result takes three days.
 14. Nobody can delete my account without my password.
 15. Deleting an account never hides from the trainer how much its seat drilled.
+16. Once a class is closed, no seat's figures or rank ever change.
 
 ## Other rules that a player would notice
 - A plot is drilled at most once. A borehole whose result would come after the rains is refused.
@@ -45,5 +46,5 @@ None.
 - A seat's own refusals come before the limit of 100 games. In a closed class's game, `class_closed` comes before any refusal by the rules of play, and before the 404 for a plot with no borehole. A path that names no plot at all, such as K1, always gets 404.
 - A class's lenses have the sizes and ores of the practice plateau's. They don't overlap, and each one's center is at least a plot away from all three of the practice plateau's.
 - One person can hold two seats in a class, with two accounts and two codes. The trainer sees that each seat is taken, and all of its boreholes, or just their number once it's withdrawn.
-- A closed class's standings aren't frozen. A trainee who then deletes their account becomes `withdrawn`, and those below move up.
+- A seat that was withdrawn by a build that kept no figures has nulls and no rank, even if its class had closed by then.
 - A class's plateau has 360,000 tons that blend to every ship's grade. The server doesn't check that the trucks can uncover them in time, or at what profit, so compare profits only within a class.

@@ -81,15 +81,15 @@ api $U/seats --json '{"code": "…"}'   # as Ann, with her code
 
 **A code** starts one game on that plateau, ever, and the game's summary has the `class`. An unknown code gets 404. Otherwise a refusal is the first of `class_closed`, `own_class`, `seat_taken` and `already_seated`, and doesn't use the code up. A class's game can't be deleted (`in_a_class`), except with its player's account.
 
-**The trainer** can `GET` anything under the path of a class's game, and sees every seat. A seat is `empty`, `playing`, `finished` or `withdrawn`, which means that its account was deleted. It has its `game`, its `rank` and six figures: `weeks_played`, `profit`, `ships_on_grade`, `open_plots`, `restored_plots` and `boreholes_drilled`. All are null for an empty seat. A borehole counts once its week is played, even if its result isn't back. Finished games come first, ranked by profit, and ties share a rank. The rest are in the trainer's order.
+**The trainer** can `GET` anything under the path of a class's game, and sees every seat. A seat is `empty`, `playing`, `finished` or `withdrawn`, which means that its account was deleted. It has its `game`, its `rank` and six figures: `weeks_played`, `profit`, `ships_on_grade`, `open_plots`, `restored_plots` and `boreholes_drilled`. All are null for an empty seat. A borehole counts once its week is played, even if its result isn't back. Ranked seats come first, by profit, and ties share a rank. The rest are in the trainer's order.
 
-**A game is finished** once all 12 weeks are played. In a closed class, 11 are enough, and it's ranked by the profit that it has. Nothing that's scheduled or ordered for its week 12 counts.
+**A game is finished,** and ranked, once all 12 weeks are played. In a closed class, 11 are enough, and it's ranked by the profit that it has. Nothing that's scheduled or ordered for its week 12 counts.
 
-**A withdrawn seat** keeps the figures that it had when the account was deleted, until the class is deleted. Its game goes with the account, so its `game` is null, and its code stays used. It has no rank, and no effect on anyone else's.
+**A withdrawn seat** keeps the figures that it had when the account was deleted, until the class is deleted. Its game goes with the account, so its `game` is null, and its code stays used. If the class was still open, it never has a rank, and has no effect on anyone else's. If the class had closed, it keeps its rank and its place in the list.
 
 **A trainee** sees no code, and no game id but their own. Until the class closes, they see only their own seat, with no rank. They get 403 if they try to close or delete the class, and outsiders get 404.
 
-**Closing** is final. Drilling, canceling, scheduling and playing then get `class_closed`, and the trainer and the trainees can see the real ground. Until then, asking for it gets `class_open`.
+**Closing** is final, and so are the figures and ranks. Drilling, canceling, scheduling and playing then get `class_closed`, and the trainer and the trainees can see the real ground. Until then, asking for it gets `class_open`.
 
 **Deleting** the class, or its trainer's account, ends its codes and the trainer's access. Each game stays its player's, on the same plateau, and can be played on or deleted.
 
@@ -176,6 +176,6 @@ The rest is only tested:
 - That the check of a plateau's ore is right, where its lenses go, and that plateaus and codes differ. Both come from the system's random numbers.
 - The order of a seat's refusals, that a class's game can't be deleted, and what deleting a class or an account leaves.
 - The rest of each reply, such as the list of games, the boreholes, the ledger and what each place holds.
-- That no reply tells a classmate in an open class, or a stranger, anything of your game. The reply to joining is only tested to hide which plot you drilled, and not whether you drilled: it shows the time, which anyone's write can delay by a millisecond.
+- That no reply tells a classmate in an open class, or a stranger, anything of your game. The reply to joining shows the time, which the size of anyone's write can move by a millisecond. So it's only tested to hide which of two plots you drilled, when both take as many bytes to store.
 - That a write stores little beside its game, and that its repeat isn't done again.
 - Requests that race, and crashes and disk failures while a week is played, a borehole is canceled or a seat is taken.

@@ -5,7 +5,7 @@ import error
 import server/http { Request, Response, SignedIn }
 import server/private_rows { Private, Reader }
 import server/saved_state { Tx }
-import ./class { Class, Seat, Taker }
+import ./class { Class, Seat, Taker, Withdrawal }
 import ./game { Game }
 import ./plateau { Plateau }
 import ./refusal { Refusal }
@@ -77,11 +77,14 @@ pub fn is_on_plateau(state: State, viewer: Viewer, id: Str, expected: Plateau?) 
     and saved.plateau == expected
 }
 
-// Whether the viewer's seat in that class has kept the figures of that game.
+// Whether the viewer's seat in that class has kept the figures of that game, and says truly whether
+// the class had closed.
 pub fn keeps_figures(viewer: Viewer, stored: Private<Game>, id: Str, joined: Class) -> Bool {
   joined.seats.all(seat => {
     if seat.is_taken_by(viewer.player()) and seat.taker?.game == id {
-      stored.read(viewer.reader) is some(played) and seat.withdrawal?.score == score_of(played)
+      stored.read(viewer.reader) is some(played)
+        and seat.withdrawal
+          == Withdrawal { score: score_of(played), is_after_closing: joined.is_closed }
     } else {
       true
     }

@@ -10,7 +10,7 @@ pub type Name = Text where 1 <= it.char_count() <= 40, "must have 1 to 40 charac
 pub data Taker { player: Text, game: Text }
 
 // What's left of a seat's game once its taker's account is deleted.
-pub data Withdrawal { score: Score }
+pub data Withdrawal { score: Score, is_after_closing: Bool }
 
 // A seat that was withdrawn before figures were kept has no `withdrawal`.
 pub data Seat { name: Name, code: Text, taker: Taker?, withdrawal: Withdrawal? = none }
@@ -88,7 +88,7 @@ pub fn Class.close(edit self) { @is_closed = true }
 pub fn Class.withdraw(edit self, at: Int, score: Score) {
   require 0 <= at < @seats.size and @seats[at].withdrawal is none
 
-  @seats[at].withdrawal = Withdrawal { score }
+  @seats[at].withdrawal = Withdrawal { score, is_after_closing: @is_closed }
 }
 
 // Whether this is the same class, on the same plateau, with every code that was used and all the

@@ -22,6 +22,12 @@ pub proof fn ranks_follow_profit(scores: [Score?], one: Score, other: Score, is_
   }
 }
 
+// A seat that was withdrawn while its class was open has no part in the ranking.
+fn score_to_rank(seat: Seat, score: Score?) -> Score? {
+  if score is none and seat.withdrawal?.is_after_closing == true { return seat.withdrawal?.score }
+  score
+}
+
 pub type Status = empty | playing | finished | withdrawn
 
 // Only deleting an account can take a game away from its seat.
@@ -83,6 +89,7 @@ pub fn shown_to(person: Str, class: Class, scores: [Score?]) -> List<Standing> {
 
   is_trainer = person == class.trainer
   sees_all = is_trainer or class.is_closed
+  to_rank = List.filled_by(scores.size, at => score_to_rank(class.seats[at], scores[at]))
   var shown = List<Standing>()
   for at, seat in class.seats {
     (score, is_own) = (scores[at], seat.is_taken_by(person))
@@ -99,8 +106,8 @@ pub fn shown_to(person: Str, class: Class, scores: [Score?]) -> List<Standing> {
       open_plots: figures?.land.open_plots,
       restored_plots: figures?.land.restored_plots,
       boreholes_drilled: figures?.boreholes_drilled,
-      rank: if sees_all and score is some(own) {
-        rank_among(scores, own, class.is_closed)
+      rank: if sees_all and to_rank[at] is some(own) {
+        rank_among(to_rank, own, class.is_closed)
       } else {
         none
       },

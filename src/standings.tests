@@ -5,10 +5,24 @@ import ./plateau
 // With so few profits, ties are common.
 type Profit = Int where -1 <= it <= 2
 type Weeks = Int where 9 <= it <= 12
-type Fate = empty | withdrawn | seated(Weeks, Profit)
+
+// `withdrawn` is a seat from before figures were kept. A seat that `stayed` until the closing is
+// withdrawn after it, if there is one.
+type Fate =
+  | empty
+  | withdrawn
+  | seated(Weeks, Profit)
+  | left_early(Weeks, Profit)
+  | stayed(Weeks, Profit)
+
 type Fates = List<Fate> where it.size <= 8
 
 const any_plateau = plateau.seeded(0)
+
+fn scored(weeks_played: Int, profit: Int) -> Score {
+  land = Land { open_plots: 0, restored_plots: 0 }
+  Score { weeks_played, profit, ships_on_grade: 0, land, boreholes_drilled: 0 }
+}
 
 // Seat number `at` is named "at", as is whoever takes it.
 fn class_with(fates: [Fate], is_closed: Bool) -> Class {
@@ -18,31 +32,33 @@ fn class_with(fates: [Fate], is_closed: Bool) -> Class {
     if fate is not :empty {
       made.take_seat(at, Taker { player: "{at}", game: "game {at}" })
     }
+
+    if fate is :left_early(weeks, profit) { made.withdraw(at, scored(weeks, profit)) }
   }
 
-  if is_closed { made.close() }
+  if not is_closed { return made }
+  made.close()
+  for at, fate in fates {
+    if fate is :stayed(weeks, profit) { made.withdraw(at, scored(weeks, profit)) }
+  }
+
   made
 }
 
-fn score_for(fate: Fate) -> Score? {
-  land = Land { open_plots: 0, restored_plots: 0 }
+// The score of the seat's game, if that hasn't been deleted.
+fn score_for(fate: Fate, is_closed: Bool) -> Score? {
   match fate {
-    :empty | :withdrawn => none
-    :seated(weeks_played, profit) => Score {
-      weeks_played,
-      profit,
-      ships_on_grade: 0,
-      land,
-      boreholes_drilled: 0,
-    }
+    :seated(weeks, profit) => scored(weeks, profit)
+    :stayed(weeks, profit) if not is_closed => scored(weeks, profit)
+    else => none
   }
 }
 
 // Returns none if the seat isn't ranked.
 fn final_profit(fate: Fate, is_closed: Bool) -> Int? {
   match fate {
-    :seated(12, profit) => profit
-    :seated(11, profit) if is_closed => profit
+    :seated(12, profit) | :stayed(12, profit) => profit
+    :seated(11, profit) | :stayed(11, profit) if is_closed => profit
     else => none
   }
 }
@@ -65,6 +81,7 @@ fn judged(fates: [Fate], is_closed: Bool) -> List<(Text, Int?)> {
 }
 
 test "the standings agree with a plain model" (fates: Fates, is_closed: Bool) {
-  shown = shown_to("tia", class_with(fates, is_closed), fates.map(score_for))
+  shown =
+    shown_to("tia", class_with(fates, is_closed), fates.map(fate => score_for(fate, is_closed)))
   expect shown.map(standing => (standing.name, standing.rank)) == judged(fates, is_closed)
 }
