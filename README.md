@@ -162,19 +162,22 @@ These are proved for every call that doesn't panic. The proofs trust the store, 
 - A class's trainer, plateau and codes never change. The trainer's account has no seat in it, and no account has two. A person with a second account and a spare code can still take one.
 - Only its trainer starts, closes or deletes a class. A closed class never reopens or gains a trainee.
 - No write edits a game while its class is closed. Finding a game's class, or a code's, is only tested.
-- The standings give a trainee no code, and nobody else's game id. While the class is open, they give no rank, and no name but the trainee's own. It's only tested that a seat's figures are those of its own game, and that a reply about a class gives away nothing beyond these standings.
+- No write deletes a class's game without leaving its figures on its seat, and whether the class had closed. A seat only gains those as its own game is deleted, and they never change.
+- A seat is shown with its game's figures, or else with those that it kept. `boreholes_drilled` counts just the holes in the weeks that were played, and is never less than the number of results.
+- The standings give a trainee no code, and nobody else's game id. While the class is open, they give no rank, and no name but the trainee's own. It's only tested that a seat's figures are read from its own game, and that a reply about a class gives away nothing beyond these standings.
 - The debrief shows just the ground of a closed class that the caller belongs to.
 - A game is shown as finished just when it has played 12 weeks, or 11 in a closed class. Wherever ranks are shown, each finished game has one, and no other game does.
+- In a closed class, a withdrawn seat has a rank just if it had finished and left after the closing. That its leaving then changes no rank or place, and that one which left earlier affects nobody's, is only tested.
 - Of two finished games, the one with more profit has the better rank, and equal profits have the same. Putting the right rank on each seat, and the seats in order, is only tested.
 
-The compiler checks that only the route that plays a week and the debrief can look inside a real plateau. The rules on a game's past, on whose games a write changes and on how a class changes are also checked at run time, on every write. The limits of 100 games and 20 classes are only checked there, and so is the rule that a new game on an invented plateau has a seat. Each invented plateau's ore is checked before it's used.
+The compiler checks that only the route that plays a week and the debrief can look inside a real plateau. The rules on a game's past, on whose games a write changes, on how a class changes and on what a deleted game leaves are also checked at run time, on every write. The limits of 100 games and 20 classes are only checked there, and so is the rule that a new game on an invented plateau has a seat. Each invented plateau's ore is checked before it's used.
 
 The rest is only tested:
 - That the numbers in the code are the ones on this page, including each ship's week, size, grade and price.
 - The costs of digging and hauling, a week's total, the profit, that a new hole gets the rig's next free day, and the forecasts. These are compared with a plain model over random seasons, along with every place's grade, the ledger and each ship's pay. Some seasons revise any week under the later ones, and some cancel boreholes.
 - That the practice plateau doesn't change, that a season on it can be won, and that a game from before there were classes still opens and plays.
 - That the check of a plateau's ore is right, where its lenses go, and that plateaus and codes differ. Both come from the system's random numbers.
-- The order of a seat's refusals, that a class's game can't be deleted, and what deleting a class or an account leaves.
+- The order of a seat's refusals, that a class's game can't be deleted, and what else deleting a class or an account leaves.
 - The rest of each reply, such as the list of games, the boreholes, the ledger and what each place holds.
 - That no reply tells a classmate in an open class, or a stranger, anything of your game. The reply to joining shows the time, which the size of anyone's write can move by a millisecond. So it's only tested to hide which of two plots you drilled, when both take as many bytes to store.
 - That a write stores little beside its game, and that its repeat isn't done again.

@@ -240,13 +240,64 @@ pub fn take_seat(edit state: State, viewer: Viewer, code: Str, id: Str, now: Mom
   started
 }
 
+// Whether `now` is `was`, with the figures of the viewer's game left on their seat.
+pub spec fn is_withdrawn(state: State, viewer: Viewer, was: Class, now: Class) -> Bool {
+  now.trainer == was.trainer
+    and now.plateau == was.plateau
+    and now.is_closed == was.is_closed
+    and now.seats.size == was.seats.size
+    and every at, seat in now.seats {
+      earlier = was.seats[at]
+      if earlier.taker is some(taker)
+          and taker.player == viewer.reader.owner
+          and state.games.row((taker.player, taker.game)) is some(stored) {
+        stored.read(viewer.reader) is some(played)
+          and earlier.withdrawal is none
+          and seat.withdrawal
+            == Withdrawal { score: score_of(played), is_after_closing: was.is_closed }
+          and seat == Seat { ..earlier, withdrawal: seat.withdrawal }
+      } else {
+        seat == earlier
+      }
+    }
+}
+
 // Leaves the figures of the viewer's game on their seat in that class, if they have both.
-pub fn withdraw(edit state: State, viewer: Viewer, class_id: Str) {
-  var left = state.classes.get(class_id) else return
-  at = left.seats.find_where(seat => seat.is_taken_by(viewer.player())) else return
-  taker = left.seats[at].taker else return
+fn withdraw_seat(state: State, viewer: Viewer, edit joined: Class) {
+  claim is_withdrawn(state, viewer, old joined, joined)
+
+  at = joined.seats.find_where(seat => seat.is_taken_by(viewer.player())) else return
+  taker = joined.seats[at].taker else return
   stored = state.games.get(viewer.key(taker.game)) else return
   played = read_game(viewer, stored) else panic("a game is saved under its own player")
-  left.withdraw(at, score_of(played))
-  state.classes.put(class_id, left)
+  joined.withdraw(at, score_of(played))
+}
+
+pub fn withdraw_seats(edit state: State, viewer: Viewer) {
+  claim identical(state.games, (old state).games)
+  claim every id: Text {
+    if (old state).classes.row(id) is some(was) {
+      state.classes.row(id) is some(now) and is_withdrawn(old state, viewer, was, now)
+    } else {
+      state.classes.row(id) is none
+    }
+  }
+
+  ids = state.classes.all_with_key(it => it.member, viewer.player()).keys()
+  for done, id in ids {
+    invariant identical(state.games, (old state).games)
+    invariant every other: Text {
+      if ids[..done].has(other) {
+        (old state).classes.row(other) is some(was)
+          and state.classes.row(other) is some(now)
+          and is_withdrawn(old state, viewer, was, now)
+      } else {
+        identical(state.classes.row(other), (old state).classes.row(other))
+      }
+    }
+
+    var joined = state.classes.get(id) else panic("the index has that class")
+    withdraw_seat(state, viewer, edit joined)
+    state.classes.put(id, joined)
+  }
 }

@@ -54,6 +54,15 @@ pub data Standing {
 
 pub Standing is Json { writes_null = true }
 
+spec fn Standing.shows(self, figures: Score?) -> Bool {
+  @weeks_played == figures?.weeks_played
+    and @profit == figures?.profit
+    and @ships_on_grade == figures?.ships_on_grade
+    and @open_plots == figures?.land.open_plots
+    and @restored_plots == figures?.land.restored_plots
+    and @boreholes_drilled == figures?.boreholes_drilled
+}
+
 // A trainee is shown no code and nobody else's game id. Until the class closes, they're shown no
 // seat but their own, and no rank.
 pub spec fn keeps_secrets(shown: [Standing], person: Str, class: Class) -> Bool {
@@ -79,11 +88,27 @@ pub fn shown_to(person: Str, class: Class, scores: [Score?]) -> List<Standing> {
 
   // Closing strands nobody who played until the last ship sailed, and ranks nobody who didn't.
   claim every standing in result {
-    if standing.status is not :withdrawn and standing.weeks_played is some(weeks) {
+    if standing.status is :playing | :finished and standing.weeks_played is some(weeks) {
       is_finished = weeks >= if class.is_closed { 11 } else { 12 }
       (standing.status is :finished) == is_finished
         and (standing.rank is not none)
           == (is_finished and (person == class.trainer or class.is_closed))
+    }
+  }
+
+  // A seat shows its game's figures, or else those that it kept. In a closed class, one with no
+  // game has a rank just if it had finished, and was withdrawn after the closing.
+  claim every standing in result {
+    any at, seat in class.seats {
+      standing.name == seat.name
+        and standing.shows(scores[at] else seat.withdrawal?.score)
+        and (standing.status is :playing | :finished) == (scores[at] is not none)
+        and if scores[at] is none and class.is_closed {
+          (standing.rank is not none)
+            == (seat.withdrawal is some(left)
+              and left.is_after_closing
+              and left.score.weeks_played >= 11)
+        }
     }
   }
 

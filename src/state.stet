@@ -23,6 +23,10 @@ pub ClassIndexes is store.Indexes<Text, Class> {
       @trainer.has(person) == ((old @trainer).has(person) or person == class.trainer)
     }
 
+    claim every person: Text {
+      @member.has(person) == ((old @member).has(person) or class.has_member(person))
+    }
+
     @trainer.add(class.trainer)
     @member.add(class.trainer)
     for seat in class.seats {
@@ -69,13 +73,19 @@ pub const database = saved_state.Database<State>.new()
 // Deletes a removed member's games and the classes that they train, and withdraws their seats. It
 // runs as that member, and may run again once they've gone.
 pub fn State.remove_member(edit self, edit tx: Tx, _member_id: Str) {
-  State { games: _, classes: _ } = self  // A new table won't compile until it's listed here.
-  for id in @classes.all_with_key(it => it.member, tx.user_id).keys() {
-    access.withdraw(edit self, access.writer_for(tx), id)
+  claim tx.user_id == (old tx).user_id
+  claim every id: Text { @games.row((tx.user_id, id)) is none }
+  claim every id: Text {
+    if @classes.row(id) is some(now) {
+      (old self).classes.row(id) is some(was)
+        and access.is_withdrawn(old self, access.writer_for(tx), was, now)
+    }
   }
 
-  _ = @games.remove_range(:under(tx.user_id))
+  State { games: _, classes: _ } = self  // A new table won't compile until it's listed here.
   for id in @classes.all_with_key(it => it.trainer, tx.user_id).keys() { @classes.remove(id) }
+  access.withdraw_seats(edit self, access.writer_for(tx))
+  _ = @games.remove_range(:under(tx.user_id))
 }
 
 pub State is saved_state.Stored {
@@ -161,7 +171,26 @@ pub State is saved_state.Stored {
       later is not none or access.keeps_figures(viewer, deleted, id, class)
     })
 
-    tx.guard_rule("a deleted game leaves its figures on its seat", figures_are_kept)
+    kept_figures = tx.keeps_rule("a deleted game leaves its figures on its seat", figures_are_kept)
+    proved require kept_figures
+
+    games_go_with_seats = classes.all_changes(before.classes, (_, earlier, later) => {
+      class = later else return true
+      every at, seat in class.seats {
+        if seat.withdrawal is not none and earlier?.seats.get(at)?.withdrawal is none {
+          seat.taker is some(taker)
+            and taker.player == tx.user_id
+            and before.games.has(viewer.key(taker.game))
+            and not games.has(viewer.key(taker.game))
+        } else {
+          true
+        }
+      }
+    })
+
+    kept_withdrawals =
+      tx.keeps_rule("a seat is only withdrawn as its game is deleted", games_go_with_seats)
+    proved require kept_withdrawals
 
     tx.guard_rule(
       "a class's plateau is only played from one of its seats",

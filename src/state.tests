@@ -211,3 +211,34 @@ test "a class's game is only deleted if its seat keeps its true figures" {
     state.games.remove(("bo", "bo"))
   }) == (kept == unplayed)
 }
+
+test "a seat that's withdrawn after the closing can't be recorded as leaving before it" {
+  expect not is_allowed_in_class("bo", true, state => {
+    reopen(edit state)
+    withdraw_bo(edit state, unplayed)
+    close(edit state)
+    state.games.remove(("bo", "bo"))
+  })
+}
+
+test "a seat isn't withdrawn while it has its game" {
+  user = each("bo", "tia")
+  expect not is_allowed_in_class(
+    user,
+    each(false, true),
+    state => withdraw_bo(edit state, unplayed),
+  )
+}
+
+test "a withdrawn seat never gains, changes or loses its figures" {
+  choices = [none, some(unplayed), some(Score { ..unplayed, profit: 1 })]
+  (kept, rewritten) = (each(choices), each(choices))
+  var before = State {}
+  before.classes.put("c", new_class("tia"))
+  seat(edit before, 1, "bo")
+  var after = copy before, tx = saved_state.fake_tx("bo", Moment.epoch())
+  if kept is some(figures) { withdraw_bo(edit before, figures) }
+  if rewritten is some(figures) { withdraw_bo(edit after, figures) }
+  saved_state.run_rules(before, after, edit tx)
+  expect (tx.broken_rule is none) == (kept == rewritten)
+}
