@@ -659,6 +659,14 @@ test "a trainer's account and class are only deleted with her password, however 
   })
 }
 
+test "a withdrawn seat's figures go when its class is deleted" {
+  with_server(() => {
+    January { class, tia, ann, .. } = begin_january()
+    expect leave_as(ann.client, "ann").status() == 204 and tia.delete(class.path).status() == 204
+    expect stored_rows("classes").is_empty()
+  })
+}
+
 test "nothing of a class is kept once all of its members have left" {
   with_server(() => {
     January { tia, ann, bob, cam, dan, .. } = begin_january()
@@ -720,6 +728,49 @@ test "whatever fails, a code is used just if its game was started" {
       == if was_seated { "playing" } else { "empty" }
     expect take_seat(eve, class.codes[0]).status() == if was_seated { 409 } else { 201 }
     expect game_count(ann) + game_count(eve) == 1
+  })
+}
+
+test "when leaving races with closing and with play, the closing's results are final" {
+  with_server(() => {
+    (tia, class, trainees) = begin_class(["Ann", "Bob"])
+    (ann, bob) = (trainees[0], trainees[1])
+    for trainee in trainees { trainee.play_weeks(1, 11) }
+    ann.order("A1")
+    replies = simulate(only: [], () => tasks.map_index(4, at => match at {
+      0 => play(ann.client, ann.game, 12)
+      1 => leave_as(ann.client, "ann")
+      2 => leave_as(bob.client, "bob")
+      else => close_class(tia, class)
+    }))
+
+    (closed, seen) = (replies[3], tia.get(class.path))
+    expect row(seen, "status") == "withdrawn withdrawn"
+    expect figures_in(seen) == figures_in(closed) and row(seen, "rank") == row(closed, "rank")
+    anns = column(seen, "name").find(`"Ann"`) else panic("Ann has a seat")
+    expect seen.int_at("seats.{anns}.boreholes_drilled")
+      == if replies[0].status() == 200 { 1 } else { 0 }
+  })
+}
+
+// This runs with a crash, a power loss, a full disk or a failed sync at each step in turn.
+test "whatever fails while a trainee leaves, each of her seats has its figures" {
+  with_server(() => {
+    tia = sign_up("tia")
+    (open, closed, ann) = (start_january(tia), start_january(tia), sign_up("ann"))
+    for class in [open, closed] { _ = sample_h2(ann, sit(ann, class.codes[0])) }
+    _ = close_class(tia, closed)
+    reply = simulate(() => leave_as(ann, "ann"))
+    has_left = ann.get("/games").status() == 401
+    if reply.end is :status(204) { expect has_left }
+
+    expect stored_rows("games").size == if has_left { 0 } else { 2 }
+    for class in [open, closed] {
+      seen = tia.get(class.path)
+      expect seen.text_at("seats.0.status") == if has_left { "withdrawn" } else { "playing" }
+      expect seen.int_at("seats.0.boreholes_drilled") == 1
+        and seen.int_at("seats.0.profit") == -20_000
+    }
   })
 }
 
