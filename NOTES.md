@@ -46,5 +46,6 @@ None.
 - A seat's own refusals come before the limit of 100 games. In a closed class's game, `class_closed` comes before any refusal by the rules of play, and before the 404 for a plot with no borehole. A path that names no plot at all, such as K1, always gets 404.
 - A class's lenses have the sizes and ores of the practice plateau's. They don't overlap, and each one's center is at least a plot away from all three of the practice plateau's.
 - One person can hold two seats in a class, with two accounts and two codes. The trainer sees that each seat is taken, and all of its boreholes, or just their number once it's withdrawn.
+- A class that was closed by a build that needed 12 weeks now ranks its games of 11 too. That changed its ranks once, on the upgrade, which is the only exception to rule 16.
 - A seat that was withdrawn by a build that kept no figures has nulls and no rank, even if its class had closed by then.
 - A class's plateau has 360,000 tons that blend to every ship's grade. The server doesn't check that the trucks can uncover them in time, or at what profit, so compare profits only within a class.

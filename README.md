@@ -175,10 +175,10 @@ The compiler checks that only the route that plays a week and the debrief can lo
 The rest is only tested:
 - That the numbers in the code are the ones on this page, including each ship's week, size, grade and price.
 - The costs of digging and hauling, a week's total, the profit, that a new hole gets the rig's next free day, and the forecasts. These are compared with a plain model over random seasons, along with every place's grade, the ledger and each ship's pay. Some seasons revise any week under the later ones, and some cancel boreholes.
-- That the practice plateau doesn't change, that a season on it can be won, and that a game from before there were classes still opens and plays.
+- That the practice plateau doesn't change, that a season on it can be won, that a game from before there were classes still opens and plays, and that classes from before seats kept their figures follow today's rules.
 - That the check of a plateau's ore is right, where its lenses go, and that plateaus and codes differ. Both come from the system's random numbers.
 - The order of a seat's refusals, that a class's game can't be deleted, and what else deleting a class or an account leaves.
 - The rest of each reply, such as the list of games, the boreholes, the ledger and what each place holds.
 - That no reply tells a classmate in an open class, or a stranger, anything of your game. The reply to joining shows the time, which the size of anyone's write can move by a millisecond. So it's only tested to hide which of two plots you drilled, when both take as many bytes to store.
 - That a write stores little beside its game, and that its repeat isn't done again.
-- Requests that race, and crashes and disk failures while a week is played, a borehole is canceled or a seat is taken.
+- Requests that race, and crashes and disk failures while a week is played, a borehole is canceled, a seat is taken or a trainee leaves.

@@ -1,0 +1,1 @@
+å`kaŸµ	B¬%…jlt¬‚Ø×J™}.Æ ,ÃŸ”Y–
