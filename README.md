@@ -119,7 +119,7 @@ api $U/seats --json '{"code": "…"}'   # as Ann, with her code
 
 Whatever the rules refuse gets 409 and changes nothing, as in `{"error":"block_is_buried","message":"week 2, order 1: something is still on top of that block"}`.
 
-To retry a write to a game or a class safely, send it with an `idempotency-key` header. For a day, a repeat under that key isn't done again, and gets the first reply. If that reply was over 2,000 bytes, as most schedules, larger classes and long lists of boreholes are, the repeat gets 409 `already_done`. That means that the write was saved, so `GET` the schedule, the report, the boreholes or the class.
+To retry a write to a game or a class safely, send it with an `idempotency-key` header. Once a write has been saved, a repeat under its key isn't done again for a day, and gets the same reply. If that reply was over 2,000 bytes, as most schedules, larger classes and long lists of boreholes are, the repeat gets 409 `already_done`. That means that the write was saved, so `GET` the schedule, the report, the boreholes or the class. A write that was refused isn't remembered, so its repeat is tried afresh, and may succeed.
 
 ## What's proved, and what's tested
 These are proved for every call that doesn't panic. The proofs trust the store, the sign-in and the library that turns a reply into JSON. That a route passes a request on to the game as it was sent, and saves the game that comes back, is only tested. Where a rule below says that something is accepted, a closed class still refuses it.
@@ -180,5 +180,5 @@ The rest is only tested:
 - The order of a seat's refusals, that a class's game can't be deleted, and what else deleting a class or an account leaves.
 - The rest of each reply, such as the list of games, the boreholes, the ledger and what each place holds.
 - That no reply tells a classmate in an open class, or a stranger, anything of your game. The reply to joining shows the time, which the size of anyone's write can move by a millisecond. So it's only tested to hide which of two plots you drilled, when both take as many bytes to store.
-- That a write stores little beside its game, and that its repeat isn't done again.
+- That a write stores little beside its game, and that its repeat isn't done again once it's been saved.
 - Requests that race, and crashes and disk failures while a week is played, a borehole is canceled, a seat is taken or a trainee leaves.

@@ -141,6 +141,22 @@ test "a repeat under its key doesn't cancel a plot that's been ordered again" {
   })
 }
 
+test "a write that was refused is tried afresh under its key, until it's saved" {
+  with_game((ann, game) => {
+    keyed = ann.with_header("idempotency-key", "k")
+    expect cancel(keyed, game, "A1").status() == 404
+
+    drill_all(ann, game, "A1")
+    saved = cancel(keyed, game, "A1")
+    expect saved.status() == 200 and bookings(ann.get("{game}/boreholes")) == ""
+
+    drill_all(ann, game, "A1")
+    again = cancel(keyed, game, "A1")
+    expect again.status() == 200 and again.body == saved.body
+    expect bookings(ann.get("{game}/boreholes")) == "A1 1-4"
+  })
+}
+
 test "when canceling races with playing, a hole is either canceled or paid for" {
   with_game((ann, game) => {
     drill_all(ann, game, "H2 C6")
