@@ -1,5 +1,6 @@
 // Plays the built server: one season that's won outright, and a season and a class that are as
-// large as the limits allow. All have to be there after a kill.
+// large as the limits allow. A trainee with as many seats as they allow also leaves. All have to be
+// there after a kill.
 //
 // This starts in an empty folder, with the program's path in PROGRAM and its address in URL.
 import exec
@@ -37,8 +38,10 @@ data Estimates is Json { samples: Int }
 
 data NewClass is Json { name: Text, trainees: List<Text> }
 data Code is Json { code: Text }
-data Seat { code: Text, game: Text?, rank: Int? }
+data Seat { code: Text, game: Text?, boreholes_drilled: Int?, rank: Int? }
 data Class is Json { id: Text, seats: List<Seat> }
+data Heading { id: Text }
+data Headings is Json { classes: List<Heading> }
 data RealPlot { plot: Text }
 data Plateau is Json { plots: List<RealPlot> }
 
@@ -218,16 +221,21 @@ fn join(name: Str) -> web.Client {
   api
 }
 
-// Starts 20 classes, with 40 of the longest names. In the last, every trainee fills a season, and
-// then it's closed.
-fn fill_a_class(trainer: web.Client) -> Text {
+// Starts 20 classes, with 40 of the longest names.
+fn start_classes(trainer: web.Client) -> List<Class> {
   trainees = List.filled_by(40, at => "⛏".repeat(38) + at.zero_pad(2))
   body = json.encode(NewClass { name: "⛏".repeat(40), trainees })
-  class = List.filled_by(20, _ => trainer.post_json<Class>("/classes", body))[19]
-  for at, seat in class.seats {
-    api = join("trainee{at}")
-    fill_a_season(api, api.post_json<Game>("/seats", json.encode(Code { code: seat.code })).id)
-  }
+  List.filled_by(20, _ => trainer.post_json<Class>("/classes", body))
+}
+
+fn fill_a_seat(api: web.Client, seat: Seat) {
+  fill_a_season(api, api.post_json<Game>("/seats", json.encode(Code { code: seat.code })).id)
+}
+
+// In the trainer's last class, every trainee fills a season, and then it's closed.
+fn fill_a_class(trainer: web.Client) -> Text {
+  class = start_classes(trainer)[19]
+  for at, seat in class.seats { fill_a_seat(join("trainee{at}"), seat) }
 
   trainer.post_json<Class>("/classes/{class.id}/close", `{}`).id
 }
@@ -243,6 +251,27 @@ fn check_class(trainer: web.Client, class: Str) {
   ensure(plots.size == 80, "the debrief has every plot")
 }
 
+// A trainee fills a season in each of 100 classes, and then leaves. Returns their five trainers.
+fn leave_every_class() -> List<web.Client> {
+  (leaver, trainers) = (join("leaver"), List.filled_by(5, at => join("trainer{at}")))
+  for trainer in trainers {
+    for class in start_classes(trainer) { fill_a_seat(leaver, class.seats[0]) }
+  }
+
+  body = `{"password":"a long password"}`
+  _ = leaver.request("/me", web.Request { method: "DELETE", body: :json(body) })
+  trainers
+}
+
+fn check_left(trainer: web.Client) {
+  classes = trainer.get_json<Headings>("/classes").classes
+  ensure(classes.size == 20, "every class is kept")
+  for heading in classes {
+    seat = trainer.get_json<Class>("/classes/{heading.id}").seats[0]
+    ensure(seat.game is none and seat.boreholes_drilled == 80, "a withdrawn seat has its figures")
+  }
+}
+
 fn main() {
   var server = start()
   api = join("ann")
@@ -250,12 +279,14 @@ fn main() {
   fill_a_season(api, filled)
   for _ in 2..100 { _ = new_game(api) }
   class = fill_a_class(api)
+  trainers = leave_every_class()
 
   _ = exec.stop(server, :kill, 0s)
   server = start()
   check_won(api, won)
   check_filled(api, filled)
   check_class(api, class)
+  for trainer in trainers { check_left(trainer) }
   ensure(api.get_json<Games>("/games").games.size == 100, "every game is kept")
 
   // On Windows, :term is a kill.
