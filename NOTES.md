@@ -39,6 +39,7 @@ None.
 - A dug block isn't a sample. Its real grade is reported, but estimates use boreholes alone.
 - Only a plot's own topsoil restores it, so one whose topsoil was thrown away can never be restored. A plot that's stripped and replanted counts as restored, even if it was never mined.
 - A haul's alumina and silica are each rounded down to 100 grams, and the rest stays in the heap. That may decide a cargo's grade.
+- After five wrong passwords, a try at deleting the account may have to wait, or get 429. One whose body is neither a JSON object nor a form gets 415. Neither deletes anything.
 - Anyone who can reach the server may join, with any number of accounts, and may play again. A new game starts with no samples.
 - A game needn't outlast a change to the rules. If a later build makes an order's rule stricter, a saved schedule that breaks it gets 500 when it's forecast or played, until its player replaces that week.
 - A class's names are kept and compared as they were sent, so "Ann" and "ann" are different. Their length is in Unicode characters.
