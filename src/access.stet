@@ -235,7 +235,7 @@ pub fn take_seat(edit state: State, viewer: Viewer, code: Str, id: Str, now: Mom
 
   // These are the steps that the rule on a seat's game needs, in state.stet.
   prove (old state).classes.row(class_id) is some(was) and identical(was, unjoined)
-  prove not (old state).games.has(viewer.key(id))
+  prove not (old state).games.has(viewer.key(id))  // The game is new.
   prove is_on_plateau(state, viewer, id, unjoined.plateau)
   started
 }
@@ -273,6 +273,7 @@ fn withdraw_seat(state: State, viewer: Viewer, edit joined: Class) {
   joined.withdraw(at, score_of(played))
 }
 
+// Call this just before the viewer's games are deleted. Run again afterward, it changes nothing.
 pub fn withdraw_seats(edit state: State, viewer: Viewer) {
   claim identical(state.games, (old state).games)
   claim every id: Text {
@@ -285,7 +286,6 @@ pub fn withdraw_seats(edit state: State, viewer: Viewer) {
 
   ids = state.classes.all_with_key(it => it.member, viewer.player()).keys()
   for done, id in ids {
-    invariant identical(state.games, (old state).games)
     invariant every other: Text {
       if ids[..done].has(other) {
         (old state).classes.row(other) is some(was)

@@ -143,6 +143,7 @@ fn settle(mine: Mine, week: Week, moves: [Move], boreholes: [Borehole]) -> Outco
   }
 
   for at, move in moves {
+    // A bond has been paid for each plot that's been stripped so far.
     invariant money.bonds_paid
       == -prices.bond_per_plot
         * moves[..at].count(each => each.from is :block(dug) and dug.level == 0)

@@ -42,6 +42,7 @@ pub fn unseen_ground_changes_nothing(
     a.outcome == b.outcome
   }
 
+  // The other part of a report is the blocks that were dug.
   prove if is_same and first_reply is :reported(a) and second_reply is :reported(b) {
     a.dug == b.dug
   }

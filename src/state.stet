@@ -73,6 +73,7 @@ pub const database = saved_state.Database<State>.new()
 // Deletes a removed member's games and the classes that they train, and withdraws their seats. It
 // runs as that member, and may run again once they've gone.
 pub fn State.remove_member(edit self, edit tx: Tx, _member_id: Str) {
+  // The rules on withdrawn seats are proved from these.
   claim tx.user_id == (old tx).user_id
   claim every id: Text { @games.row((tx.user_id, id)) is none }
   claim every id: Text {
