@@ -167,9 +167,10 @@ pub State is saved_state.Stored {
     proved require kept_seats
 
     figures_are_kept = games.all_changes(before.games, ((_, id), earlier, later) => {
+      if later is not none { return true }
       deleted = earlier else return true
       class = after.class_of(id) else return true
-      later is not none or access.keeps_figures(viewer, deleted, id, class)
+      access.keeps_figures(viewer, deleted, id, class)
     })
 
     kept_figures = tx.keeps_rule("a deleted game leaves its figures on its seat", figures_are_kept)
