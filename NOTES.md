@@ -14,32 +14,27 @@ None.
 8. A schedule that was accepted can always be played, unless the game's class is closed.
 9. Only I can change my game, and only I and its class's trainer can look inside it.
 10. A code starts one game at most, ever, even if requests race or the server crashes.
-11. Closing a class is final, and none of its games can be played on for as long as it exists.
-12. A canceled borehole is never charged for, and never gives a result.
-13. The rig drills at most one hole a day, in the order that I asked, and each result takes three days.
-14. Nobody can delete my account without my password.
-15. Deleting an account never hides from the trainer how much its seat drilled.
-16. Once a class is closed, no seat's figures or rank ever change.
+11. Closing a class is final. For as long as it exists, none of its games can be played on, and no seat's figures or rank change.
+12. The rig drills at most one hole a day, in the order that I asked, and each result takes three days. A canceled hole is never charged for, and never gives a result.
+13. Nobody can delete my account without my password.
+14. Deleting an account never hides from the trainer how much its seat drilled.
 
 ## Other rules that a player would notice
 - A plot is drilled at most once. A borehole whose result would come after the rains is refused.
-- A borehole can be canceled until the week of its day is played. From then on it's too late, even if its result is still at the laboratory, since that week's report has charged for it (rules 7 and 12).
-- Canceling moves each later borehole up a day, and its result and its cost move with it. The plot can be ordered again, for the rig's next free day.
 - Boreholes and estimates describe the ground as it was before any digging.
+- A dug block isn't a sample. Its real grade is reported, but estimates use boreholes alone.
 - A report's estimates are those from the start of its week.
+- "Everything above" a block means its own plot, and not the neighbors.
 - All topsoil is 15% alumina and 40% silica. Once it's saved, it can only be replanted.
 - A pit takes no more tons than the rock that came out of it, and nothing comes back out of a pit or a ship.
-- A plot that was only stripped of its topsoil needs no backfill. A restored plot can't be dug or filled.
+- A plot that was only stripped of its topsoil needs no backfill, and counts as restored once it's replanted. One whose topsoil was thrown away can never be restored. A restored plot can't be dug or filled.
 - A cargo that's off grade still sails, and stays in the ledger on its ship.
+- A haul's alumina and silica are each rounded down to 100 grams, and the rest stays in the heap. That may decide a cargo's grade.
 - A blend's alumina is shown rounded down and its silica rounded up, so a cargo that looks on grade is.
 - A change to the schedule is refused if it would break a later week. A week with no orders is played idle.
 - There's no budget, so the profit can be negative. Whatever is left in stockpiles at the rains earns nothing.
 - Days aren't real days. Each game has its own calendar, which its player moves on a week at a time.
-- "Everything above" a block means its own plot, and not the neighbors.
-- A dug block isn't a sample. Its real grade is reported, but estimates use boreholes alone.
-- Only a plot's own topsoil restores it, so one whose topsoil was thrown away can never be restored. A plot that's stripped and replanted counts as restored, even if it was never mined.
-- A haul's alumina and silica are each rounded down to 100 grams, and the rest stays in the heap. That may decide a cargo's grade.
-- After five wrong passwords, a try at deleting the account may have to wait, or get 429. One whose body is neither a JSON object nor a form gets 415. Neither deletes anything.
+- After five wrong passwords, a try at deleting the account may have to wait, or get 429. A body that's JSON but not an object, such as `[]`, gets 415 if it's sent as JSON. One that's sent as `text/plain` is read as a JSON object or a form, so a bare password gets 403. No refusal deletes anything.
 - Anyone who can reach the server may join, with any number of accounts, and may play again. A new game starts with no samples.
 - A game needn't outlast a change to the rules. If a later build makes an order's rule stricter, a saved schedule that breaks it gets 500 when it's forecast or played, until its player replaces that week.
 - A class's names are kept and compared as they were sent, so "Ann" and "ann" are different. Their length is in Unicode characters.
@@ -47,6 +42,6 @@ None.
 - A seat's own refusals come before the limit of 100 games. In a closed class's game, `class_closed` comes before any refusal by the rules of play, and before the 404 for a plot with no borehole. A path that names no plot at all, such as K1, always gets 404.
 - A class's lenses have the sizes and ores of the practice plateau's. They don't overlap, and each one's center is at least a plot away from all three of the practice plateau's.
 - One person can hold two seats in a class, with two accounts and two codes. The trainer sees that each seat is taken, and all of its boreholes, or just their number once it's withdrawn.
-- A class that was closed by a build that needed 12 weeks now ranks its games of 11 too. That changed its ranks once, on the upgrade, which is the only exception to rule 16.
+- A class that was closed by a build that needed 12 weeks ranks its games of 11 too. That changes its ranks once, on the upgrade, which is the only exception to rule 11.
 - A seat that was withdrawn by a build that kept no figures has nulls and no rank, even if its class had closed by then.
 - A class's plateau has 360,000 tons that blend to every ship's grade. The server doesn't check that the trucks can uncover them in time, or at what profit, so compare profits only within a class.
