@@ -1,15 +1,15 @@
 // Scenes with classes, on the real server.
 import json
 import tasks
-import server/two_worlds
 import server/scenarios {
   Reply, TestClient, anonymous, kill, served_routes, set_disk_fault, stored_rows, wait,
 }
+import server/two_worlds
 import ./grid
 import ./ground { Percent }
-import ./main {
-  cancel, drill, leave_as, log_in, play, schedule, strip_c6, sign_up, start_class, start_game,
-  take_seat, with_server,
+import ./scenes/helpers {
+  cancel, conflict, drill, game_count, leave_as, log_in, play, schedule, sign_up, start_class,
+  start_game, strip_c6, take_seat, with_server,
 }
 
 with scenarios
@@ -102,11 +102,6 @@ test "a trainer has at most 20 classes, which are listed oldest first" {
 
 // Returns the new game's path.
 fn sit(player: TestClient, code: Str) -> Text { "/games/{take_seat(player, code).text_at("id")}" }
-
-fn conflict(reply: Reply) -> Text {
-  expect reply.status() == 409
-  reply.text_at("error")
-}
 
 // Drills H2 in that week, plays it, and returns the result as JSON.
 fn sample_h2(player: TestClient, game: Str, week: Int = 1) -> Text {
@@ -432,7 +427,9 @@ test "only its player cancels a class's borehole, and only until the class close
 }
 
 data Level { level: Int, alumina: Percent, silica: Percent }
+
 data RealPlot { plot: Text, levels: List<Level> }
+
 data Debrief is Json { plots: List<RealPlot> }
 
 test "a class's real ground is shown to its members once it's closed, and to nobody before" {
@@ -571,11 +568,15 @@ fn figures_in(class: Reply) -> List<List<Text>> {
 
 // Near the end of the season, and with few holes, games are often ranked and often tie.
 type WeeksShort = Int where 0 <= it <= 2
+
 type HoleCount = Int where 0 <= it <= 2
+
 data Season { weeks_short: WeeksShort, holes: HoleCount }
 
 type Who = Int where 0 <= it < 3
+
 type Event = play(Who) | delete_game(Who) | leave(Who) | close | restart
+
 type Events = List<Event> where it.size <= 4
 
 test "leaving changes no figures, and once a class is closed nothing changes its results" (
@@ -678,8 +679,6 @@ test "nothing of a class is kept once all of its members have left" {
     expect stored_rows("classes").is_empty() and stored_rows("games").is_empty()
   })
 }
-
-fn game_count(player: TestClient) -> Int { player.get("/games").int_at("games.size") }
 
 test "when requests race, a code starts one game and a player gets one seat" {
   with_server(() => {

@@ -1,33 +1,9 @@
 // Scenes in which a player cancels boreholes, on the real server.
 import tasks
 import server/scenarios { Reply, TestClient, kill, start, stored_rows }
-import ./main { cancel, drill, play, schedule, sign_up, start_game, strip_c6, with_server }
+import ./scenes/helpers { bookings, cancel, drill, drill_all, play, schedule, strip_c6, with_game }
 
 with scenarios
-
-// Ann has a new practice game.
-fn with_game(scene: fn(TestClient, Str)) {
-  with_server(() => {
-    ann = sign_up("ann")
-    scene(ann, start_game(ann))
-  })
-}
-
-// The plots are separated by spaces.
-fn drill_all(player: TestClient, game: Str, plots: Str) {
-  for plot in plots.words() { expect drill(player, game, plot).status() == 201 }
-}
-
-// Each hole's plot, the day that it's drilled and the day of its result, as in "H2 1-4, F5 2-5".
-fn bookings(list: Reply) -> Text {
-  List
-    .filled_by(list.int_at("boreholes.size"), at => {
-      hole = "boreholes.{at}"
-      (drilled_on, ready_on) = (list.int_at("{hole}.drilled_on"), list.int_at("{hole}.ready_on"))
-      "{list.text_at("{hole}.plot")} {drilled_on}-{ready_on}"
-    })
-    .join(", ")
-}
 
 fn drilling_cost(report: Reply) -> Int { report.int_at("outcome.money.drilling") }
 

@@ -1,5 +1,4 @@
 // These tests run the real server on a simulated network, disk and clock.
-import json
 import tasks
 import server/access_test { Customer }
 import server/request_search
@@ -8,24 +7,14 @@ import server/scenarios {
 }
 import server/two_worlds
 import ./grid { Plot }
-
-pub fn with_server(scenario: fn()) { scenarios.run(main, scenario) }
-
-pub fn sign_up(name: Str) -> TestClient {
-  as_user(name).with_login(anonymous().post("/join", "name={name}&password={name}+password", :form))
+import ./scenes/helpers {
+  cancel, drill, leave_as, load_ship_1, log_in, mine_c6, play, restore_c6, schedule, sign_up,
+  start_class, start_game, strip_c6, take_seat, with_game, with_server,
 }
 
-pub fn log_in(name: Str) -> TestClient {
-  as_user(name)
-    .with_login(anonymous().post("/login", "name={name}&password={name}+password", :form))
-}
+with scenarios
 
-// Asks to delete the player's account, with the password of the one who has that name.
-pub fn leave_as(player: TestClient, name: Str) -> Reply {
-  player.call("DELETE", "/me", json.object().put("password", "{name} password").finish())
-}
-
-test "a game is started once for each idempotency key, even across a crash" with scenarios {
+test "a game is started once for each idempotency key, even across a crash" {
   with_server(() => {
     ann = sign_up("ann").with_header("idempotency-key", "k")
     first = ann.post("/games", "")
@@ -38,13 +27,7 @@ test "a game is started once for each idempotency key, even across a crash" with
   })
 }
 
-// Returns the new game's path.
-pub fn start_game(player: TestClient) -> Text {
-  id = player.post("/games", "").text_at("id")
-  "/games/{id}"
-}
-
-test "a player lists, reads and deletes their own games alone" with scenarios {
+test "a player lists, reads and deletes their own games alone" {
   with_server(() => {
     (ann, bo) = (sign_up("ann"), sign_up("bo"))
     (first, second) = (start_game(ann), start_game(ann))
@@ -57,19 +40,7 @@ test "a player lists, reads and deletes their own games alone" with scenarios {
   })
 }
 
-pub fn drill(player: TestClient, game: Str, plot: Str) -> Reply {
-  player.post("{game}/boreholes", json.object().put("plot", plot).finish())
-}
-
-pub fn cancel(player: TestClient, game: Str, plot: Str) -> Reply {
-  player.delete("{game}/boreholes/{plot}")
-}
-
-pub fn play(player: TestClient, game: Str, week: Int) -> Reply {
-  player.post("{game}/weeks/{week}/play", "")
-}
-
-test "a borehole's result comes with the game's days, and is the same for everyone" with scenarios {
+test "a borehole's result comes with the game's days, and is the same for everyone" {
   with_server(() => {
     player = sign_up(each("ann", "bo"))
     game = start_game(player)
@@ -87,7 +58,7 @@ test "a borehole's result comes with the game's days, and is the same for everyo
   })
 }
 
-test "estimates draw only on the results that have come back to that game" with scenarios {
+test "estimates draw only on the results that have come back to that game" {
   with_server(() => {
     (ann, bo) = (sign_up("ann"), sign_up("bo"))
     (game, other_game, bos_game) = (start_game(ann), start_game(ann), start_game(bo))
@@ -118,7 +89,7 @@ test "estimates draw only on the results that have come back to that game" with 
 // new member's id shows the time. So joining is left to the next test. A new set-up or saved type
 // can move that millisecond across a second, and then this fails on a `date` header. The wait keeps
 // it clear of one.
-test "nobody else can tell what Ann has drilled" with scenarios {
+test "nobody else can tell what Ann has drilled" {
   set_time_limit(5m)
   two_worlds.run(
     with_server,
@@ -135,7 +106,7 @@ test "nobody else can tell what Ann has drilled" with scenarios {
 
 // Here both worlds have writes of the same size, so joining can be compared too. That's so of these
 // two plots in this set-up, but a result can take a few bytes more or less to store.
-test "nobody else can tell which plot Ann has drilled, even by joining" with scenarios {
+test "nobody else can tell which plot Ann has drilled, even by joining" {
   set_time_limit(5m)
   two_worlds.run(with_server, worlds => {
     (ann, bo) = (sign_up("ann"), set_up_customer("bo").people[0])
@@ -151,10 +122,8 @@ test "nobody else can tell which plot Ann has drilled, even by joining" with sce
   })
 }
 
-test "weeks are played in order, once each, until the rains" with scenarios {
-  with_server(() => {
-    ann = sign_up("ann")
-    game = start_game(ann)
+test "weeks are played in order, once each, until the rains" {
+  with_game((ann, game) => {
     expect play(ann, game, 2).text_at("error") == "week_not_reached"
     for week in 1..=12 {
       expect ann.get(game).int_at("next_week") == week
@@ -168,20 +137,8 @@ test "weeks are played in order, once each, until the rains" with scenarios {
   })
 }
 
-// Each plan is a week, and its orders as JSON.
-pub fn schedule(player: TestClient, game: Str, plans: [(Int, Str)]) -> Reply {
-  weeks = plans.map(((week, orders)) => "\{\"week\":{week},\"orders\":[{orders}]}").join(",")
-  player.patch("{game}/schedule", "\{\"weeks\":[{weeks}]}")
-}
-
-pub const strip_c6 = `{"do":"dig","plot":"C6","level":0,"to":"topsoil:C6"},{"do":"dig","plot":"C6","level":1,"to":"dump"}`
-const mine_c6 = `{"do":"dig","plot":"C6","level":2,"to":"stockpile:1"}`
-
-test "a schedule is accepted only if the whole rest of the season can be carried out"
-    with scenarios {
-  with_server(() => {
-    ann = sign_up("ann")
-    game = start_game(ann)
+test "a schedule is accepted only if the whole rest of the season can be carried out" {
+  with_game((ann, game) => {
     refused = schedule(ann, game, [(2, mine_c6)])
     expect refused.status() == 409 and refused.text_at("error") == "block_is_buried"
     expect refused.text_at("message") == "week 2, order 1: something is still on top of that block"
@@ -197,10 +154,8 @@ test "a schedule is accepted only if the whole rest of the season can be carried
   })
 }
 
-test "a week's work is done when it's played, and can't be rescheduled" with scenarios {
-  with_server(() => {
-    ann = sign_up("ann")
-    game = start_game(ann)
+test "a week's work is done when it's played, and can't be rescheduled" {
+  with_game((ann, game) => {
     _ = schedule(ann, game, [(1, strip_c6)])
     _ = play(ann, game, 1)
     expect ann.get("{game}/schedule").int_at("weeks.0.week") == 2
@@ -210,10 +165,8 @@ test "a week's work is done when it's played, and can't be rescheduled" with sce
   })
 }
 
-test "a schedule that makes no sense gets 400" with scenarios {
-  with_server(() => {
-    ann = sign_up("ann")
-    game = start_game(ann)
+test "a schedule that makes no sense gets 400" {
+  with_game((ann, game) => {
     for orders in [
       `{"do":"blast","plot":"C6"}`,
       `{"do":"dig","plot":"C6","level":6,"to":"dump"}`,
@@ -244,10 +197,8 @@ fn stored_size(table: Str = "") -> Int {
   stored_rows(table).sum(row => row.key.size + row.value.size)
 }
 
-test "a schedule isn't stored again for each idempotency key" with scenarios {
-  with_server(() => {
-    ann = sign_up("ann")
-    game = start_game(ann)
+test "a schedule isn't stored again for each idempotency key" {
+  with_game((ann, game) => {
     full = schedule(ann, game, [(1, busy_week("A1")), (2, busy_week("B1"))])
     before = stored_size()
     for key in 0..10 {
@@ -289,8 +240,9 @@ fn send_write(player: TestClient, game: Str, week: Int, write: Write) -> Reply {
 // The limit of 100 games doesn't cover what's saved beside them, such as the replies for repeats.
 fn size_beside_games() -> Int { stored_size() - stored_size("games") }
 
-test "any write stores little beside its game, and isn't done again under its key" (writes: Writes)
-    with scenarios {
+test "any write stores little beside its game, and isn't done again under its key" (
+  writes: Writes,
+) {
   with_server(() => {
     ann = sign_up("ann")
     var game = start_game(ann)
@@ -319,15 +271,8 @@ test "any write stores little beside its game, and isn't done again under its ke
   })
 }
 
-const load_ship_1 = `{"do":"haul","from":"stockpile:1","to":"ship:1","tons":10000}`
-
-const restore_c6 =
-  `{"do":"haul","from":"dump","to":"pit:C6","tons":6000},{"do":"replant","plot":"C6"}`
-
-test "each week reveals what was dug, what was earned and what land was restored" with scenarios {
-  with_server(() => {
-    ann = sign_up("ann")
-    game = start_game(ann)
+test "each week reveals what was dug, what was earned and what land was restored" {
+  with_game((ann, game) => {
     _ = drill(ann, game, "H7")
     _ = schedule(ann, game, [(1, strip_c6), (2, mine_c6), (3, "{load_ship_1},{restore_c6}")])
     expect ann.get("{game}/weeks/1").status() == 404
@@ -361,10 +306,8 @@ test "each week reveals what was dug, what was earned and what land was restored
   })
 }
 
-test "a forecast goes by the player's estimates, and not by the real ground" with scenarios {
-  with_server(() => {
-    ann = sign_up("ann")
-    game = start_game(ann)
+test "a forecast goes by the player's estimates, and not by the real ground" {
+  with_game((ann, game) => {
     _ = drill(ann, game, "H2")
     planned = schedule(ann, game, [(2, "{strip_c6},{mine_c6}"), (3, load_ship_1)])
     expect planned.json_at("weeks.1.forecast") == "null"
@@ -385,7 +328,7 @@ test "a forecast goes by the player's estimates, and not by the real ground" wit
   })
 }
 
-test "anyone can read the briefing" with scenarios {
+test "anyone can read the briefing" {
   with_server(() => {
     told = anonymous().get("/briefing")
     expect told.int_at("truck_tons_per_week") == 65_000 and told.int_at("ships.size") == 5
@@ -394,10 +337,8 @@ test "anyone can read the briefing" with scenarios {
   })
 }
 
-test "the map shows estimated ore, boreholes, pits and restored land" with scenarios {
-  with_server(() => {
-    ann = sign_up("ann")
-    game = start_game(ann)
+test "the map shows estimated ore, boreholes, pits and restored land" {
+  with_game((ann, game) => {
     for plot in ["A6", "J6"] { _ = drill(ann, game, plot) }
     _ = schedule(ann, game, [(1, "{strip_c6},{mine_c6}"), (2, restore_c6)])
     expect ann.get("{game}/map").body.lines()[6]
@@ -413,11 +354,8 @@ test "the map shows estimated ore, boreholes, pits and restored land" with scena
   })
 }
 
-test "the ledger has every move that's been made, and the mine shows where it all is"
-    with scenarios {
-  with_server(() => {
-    ann = sign_up("ann")
-    game = start_game(ann)
+test "the ledger has every move that's been made, and the mine shows where it all is" {
+  with_game((ann, game) => {
     _ = schedule(ann, game, [(1, "{strip_c6},{mine_c6}"), (2, restore_c6)])
     expect ann.get("{game}/ledger").body == `{"moves":[]}`
     expect ann.get("{game}/mine").body == `{"plots":[],"places":[]}`
@@ -441,10 +379,8 @@ test "the ledger has every move that's been made, and the mine shows where it al
   })
 }
 
-test "when requests race, a week is played once and the rig is never booked twice" with scenarios {
-  with_server(() => {
-    ann = sign_up("ann")
-    game = start_game(ann)
+test "when requests race, a week is played once and the rig is never booked twice" {
+  with_game((ann, game) => {
     _ = schedule(ann, game, [(1, strip_c6)])
     replies = simulate(only: [], () => tasks.map_index(5, at => match at {
       0 | 1 => play(ann, game, 1)
@@ -461,11 +397,8 @@ test "when requests race, a week is played once and the rig is never booked twic
 }
 
 // This runs with a crash, a power loss, a full disk or a failed sync at each step in turn.
-test "whatever fails, a week that was reported is kept, and a retry doesn't dig twice"
-    with scenarios {
-  with_server(() => {
-    ann = sign_up("ann")
-    game = start_game(ann)
+test "whatever fails, a week that was reported is kept, and a retry doesn't dig twice" {
+  with_game((ann, game) => {
     _ = schedule(ann, game, [(1, strip_c6), (2, mine_c6)])
     reply = simulate(() => play(ann, game, 1))
     if reply.end is :status(200) { expect ann.get("{game}/weeks/1").body == reply.body }
@@ -478,7 +411,7 @@ test "whatever fails, a week that was reported is kept, and a retry doesn't dig 
   })
 }
 
-test "every part of a game is hidden from other players" with scenarios {
+test "every part of a game is hidden from other players" {
   with_server(() => {
     (ann, bo) = (sign_up("ann"), sign_up("bo"))
     game = start_game(ann)
@@ -496,14 +429,6 @@ test "every part of a game is hidden from other players" with scenarios {
     ]
     expect replies.all(reply => reply.status() == 404)
   })
-}
-
-pub fn start_class(trainer: TestClient, name: Str, trainees: [Text]) -> Reply {
-  trainer.post("/classes", json.object().put("name", name).put("trainees", trainees).finish())
-}
-
-pub fn take_seat(player: TestClient, code: Str) -> Reply {
-  player.post("/seats", json.object().put("code", code).finish())
 }
 
 // The tests that use this find each route by themselves. If one of them can't make a request work,
@@ -536,17 +461,17 @@ fn set_up_trainer(name: Str) -> Customer {
   Customer { ..customer, people: customer.people + [trainee] }
 }
 
-test "each route keeps players apart" with scenarios {
+test "each route keeps players apart" {
   set_time_limit(5m)
   access_test.run(with_server, set_up_trainer, [:shared_input("POST /seats", "code")])
 }
 
 // This fails if a generated request breaks a rule in state.stet, causes a panic or gets a 500.
-test "no sequence of requests breaks a rule" (seed: request_search.Seed) with scenarios {
+test "no sequence of requests breaks a rule" (seed: request_search.Seed) {
   request_search.run(with_server, seed, set_up_trainer)
 }
 
-test "an old session needs the password to delete the account" with scenarios {
+test "an old session needs the password to delete the account" {
   with_server(() => {
     ann = sign_up("ann")
     wait(day)
@@ -556,11 +481,8 @@ test "an old session needs the password to delete the account" with scenarios {
   })
 }
 
-test "no other kind of value passes for the password, and a refusal changes nothing"
-    with scenarios {
-  with_server(() => {
-    ann = sign_up("ann")
-    _ = start_game(ann)
+test "no other kind of value passes for the password, and a refusal changes nothing" {
+  with_game((ann, _) => {
     saved = stored_rows()
     for body in [`{}`, `{"password":null}`, `{"password":""}`, `{"password":true}`] {
       refused = ann.call("DELETE", "/me", body)
