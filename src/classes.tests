@@ -1,36 +1,20 @@
 // Scenes with classes, on the real server.
 import json
 import tasks
-import server/scenarios {
-  Reply, TestClient, anonymous, kill, served_routes, set_disk_fault, stored_rows, wait,
-}
+import server/scenarios { Reply, TestClient, anonymous, set_disk_fault, stored_rows, wait }
 import server/two_worlds
 import ./grid
 import ./ground { Percent }
+import ./scenes/class_helpers {
+  Started, Trainee, UnderWay, class_under_way, close_class, column, empty_class, enroll, full_class,
+  read_paths, row, sample_h2, sit, started, try_writes,
+}
 import ./scenes/helpers {
-  cancel, conflict, drill, game_count, leave_as, log_in, play, schedule, sign_up, start_class,
-  start_game, strip_c6, take_seat, with_server,
+  cancel, conflict, drill, game_count, kill_and_restart, leave_as, log_in, play, schedule, sign_up,
+  start_class, start_game, strip_c6, take_seat, with_server,
 }
 
 with scenarios
-
-// A class as its trainer was first told of it.
-data Started { id: Text, path: Text, codes: List<Text> }
-
-// One field of each seat, as JSON.
-fn column(class: Reply, field: Str) -> List<Text> {
-  List.filled_by(class.int_at("seats.size"), at => class.json_at("seats.{at}.{field}"))
-}
-
-fn started(reply: Reply) -> Started {
-  id = reply.text_at("id")
-  codes = List.filled_by(reply.int_at("seats.size"), at => reply.text_at("seats.{at}.code"))
-  Started { id, path: "/classes/{id}", codes }
-}
-
-fn start_january(trainer: TestClient) -> Started {
-  started(start_class(trainer, "January", ["Ann", "Bob", "Cam", "Dan", "Fay"]))
-}
 
 fn numbered_names(count: Size) -> List<Text> { List.filled_by(count, at => "Trainee {at}") }
 
@@ -87,7 +71,7 @@ test "a trainer has at most 20 classes, which are listed oldest first" {
     tia = sign_up("tia")
     classes = List.filled_by(20, _ => {
       wait(1s)
-      start_january(tia)
+      empty_class(tia)
     })
 
     listed = tia.get("/classes")
@@ -100,19 +84,10 @@ test "a trainer has at most 20 classes, which are listed oldest first" {
   })
 }
 
-// Returns the new game's path.
-fn sit(player: TestClient, code: Str) -> Text { "/games/{take_seat(player, code).text_at("id")}" }
-
-// Drills H2 in that week, plays it, and returns the result as JSON.
-fn sample_h2(player: TestClient, game: Str, week: Int = 1) -> Text {
-  expect drill(player, game, "H2").status() == 201 and play(player, game, week).status() == 200
-  player.get("{game}/boreholes").json_at("boreholes.0.result")
-}
-
 test "a code starts one game, and no refusal uses it up" {
   with_server(() => {
     (tia, ann, bob, eve) = (sign_up("tia"), sign_up("ann"), sign_up("bob"), sign_up("eve"))
-    class = start_january(tia)
+    class = empty_class(tia)
     expect conflict(take_seat(tia, class.codes[0])) == "own_class"
 
     seated = take_seat(ann, class.codes[0])
@@ -140,7 +115,7 @@ test "a code starts one game, and no refusal uses it up" {
 
 test "a seat counts toward the limit of 100 games, and its code can be used once there's room" {
   with_server(() => {
-    (class, ann) = (start_january(sign_up("tia")), sign_up("ann"))
+    (class, ann) = (empty_class(sign_up("tia")), sign_up("ann"))
     games = List.filled_by(100, _ => start_game(ann))
     expect take_seat(ann, class.codes[0]).body == ann.post("/games", "").body
     expect ann.get(class.path).status() == 404
@@ -154,7 +129,7 @@ test "a seat counts toward the limit of 100 games, and its code can be used once
 test "a class plays one plateau, which isn't another class's or the practice plateau" {
   with_server(() => {
     (tia, ann, bob, cam) = (sign_up("tia"), sign_up("ann"), sign_up("bob"), sign_up("cam"))
-    (class, other) = (start_january(tia), start_january(tia))
+    (class, other) = (empty_class(tia), empty_class(tia))
     result = sample_h2(ann, sit(ann, class.codes[0]))
     expect sample_h2(bob, sit(bob, class.codes[1])) == result
     expect cam.get("{sit(cam, class.codes[2])}/estimates").int_at("samples") == 0
@@ -168,26 +143,10 @@ test "a class plays one plateau, which isn't another class's or the practice pla
   })
 }
 
-// The path of every GET route under that game, with week 1 for a week.
-fn read_paths(game: Str) -> List<Text> {
-  served_routes()
-    .filter(((method, path)) => method == "GET" and path.starts_with("/games/:id"))
-    .map(((_, path)) => path.replace("/games/:id", game).replace(":week", "1"))
-}
-
-fn try_writes(player: TestClient, game: Str, week: Int) -> List<Reply> {
-  [
-    drill(player, game, "J8"),
-    cancel(player, game, "H2"),
-    schedule(player, game, [(week, "")]),
-    play(player, game, week),
-  ]
-}
-
 test "a trainer reads all of a class's game and changes none of it, and classmates get 404" {
   with_server(() => {
     (tia, ann, bob, eve) = (sign_up("tia"), sign_up("ann"), sign_up("bob"), sign_up("eve"))
-    (class, other) = (start_january(tia), start_january(eve))
+    (class, other) = (empty_class(tia), empty_class(eve))
     (game, practice) = (sit(ann, class.codes[0]), start_game(ann))
 
     // Eve trains Ann too, but in another class.
@@ -214,60 +173,14 @@ test "a trainer reads all of a class's game and changes none of it, and classmat
   })
 }
 
-data Trainee { client: TestClient, game: Text }
-
-fn Trainee.game_id(self) -> Text { json.quote(@game.trim_prefix("/games/")) }
-
-fn Trainee.play_weeks(self, first: Int, last: Int) {
-  for week in first..=last { expect play(@client, @game, week).status() == 200 }
-}
-
-// `h2` is the result of Ann's borehole.
-data January {
-  class: Started,
-  tia: TestClient,
-  ann: Trainee,
-  bob: Trainee,
-  cam: Trainee,
-  dan: Trainee,
-  h2: Text,
-}
-
-fn enroll(name: Str, code: Str) -> Trainee {
-  client = sign_up(name)
-  Trainee { client, game: sit(client, code) }
-}
-
-// Four trainees have seats. Ann and Bob have each drilled H2 and played a week.
-fn begin_january() -> January {
-  tia = sign_up("tia")
-  class = start_january(tia)
-  (ann, bob) = (enroll("ann", class.codes[0]), enroll("bob", class.codes[1]))
-  (cam, dan) = (enroll("cam", class.codes[2]), enroll("dan", class.codes[3]))
-  _ = sample_h2(bob.client, bob.game)
-  January { class, tia, ann, bob, cam, dan, h2: sample_h2(ann.client, ann.game) }
-}
-
-// Ann and Bob finish, and so does Cam, with a plot left open. Dan plays three weeks.
-fn January.play_on(self) {
-  strip_a1 = `{"do":"dig","plot":"A1","level":0,"to":"topsoil:A1"}`
-  _ = schedule(@cam.client, @cam.game, [(1, strip_a1)])
-  @ann.play_weeks(2, 12)
-  @bob.play_weeks(2, 12)
-  @cam.play_weeks(1, 12)
-  @dan.play_weeks(1, 3)
-}
-
-fn row(class: Reply, field: Str) -> Text { column(class, field).join(" ").replace(`"`, "") }
-
 test "a trainer sees the standings, while a trainee in an open class sees only their own seat" {
   with_server(() => {
-    january = begin_january()
-    January { class, tia, ann, bob, cam, dan, .. } = january
+    under_way = class_under_way()
+    UnderWay { class, tia, ann, bob, cam, dan, .. } = under_way
     expect ann.client.get(class.path).json_at("seats").replace(ann.game_id(), "GAME")
       == `[{"name":"Ann","code":null,"status":"playing","game":GAME,"weeks_played":1,"profit":-20000,"ships_on_grade":0,"open_plots":0,"restored_plots":0,"boreholes_drilled":1,"rank":null}]`
 
-    january.play_on()
+    under_way.play_on()
     seen = tia.get(class.path)
     expect row(seen, "name") == "Ann Bob Cam Dan Fay"
     expect row(seen, "status") == "finished finished finished playing empty"
@@ -288,25 +201,18 @@ test "a trainer sees the standings, while a trainee in an open class sees only t
   })
 }
 
-fn close_class(person: TestClient, class: Started) -> Reply {
-  person.post("{class.path}/close", "")
-}
-
 test "closing is final, ends play, and shows every trainee the standings" {
   with_server(() => {
-    (january, eve) = (begin_january(), sign_up("eve"))
-    January { class, tia, ann, dan, .. } = january
-    january.play_on()
+    (under_way, eve) = (class_under_way(), sign_up("eve"))
+    UnderWay { class, tia, ann, dan, .. } = under_way
+    under_way.play_on()
     practice = start_game(dan.client)
     expect close_class(ann.client, class).status() == 403
       and close_class(eve, class).status() == 404
 
     closed = close_class(tia, class)
     expect closed.status() == 200 and closed.json_at("is_closed") == "true"
-    if each(false, true) {
-      kill()
-      scenarios.start([])
-    }
+    if each(false, true) { kill_and_restart() }
 
     expect close_class(tia, class).body == closed.body and tia.get(class.path).body == closed.body
     expect ann.client.get("/classes").json_at("classes.0.is_closed") == "true"
@@ -340,18 +246,9 @@ test "closing is final, ends play, and shows every trainee the standings" {
   })
 }
 
-// Tia starts a class, and each of these trainees takes their seat.
-fn begin_class(names: [Text]) -> (TestClient, Started, List<Trainee>) {
-  tia = sign_up("tia")
-  class = started(start_class(tia, "January", names))
-  (tia, class, List.filled_by(names.size, at => enroll(names[at].lower_ascii(), class.codes[at])))
-}
-
-fn Trainee.order(self, plot: Str) { expect drill(@client, @game, plot).status() == 201 }
-
 test "closing ranks a game that stopped after the last ship, but not one that stopped before" {
   with_server(() => {
-    (tia, class, trainees) = begin_class(["Cam", "Bob", "Ann"])
+    (tia, class, trainees) = full_class(["Cam", "Bob", "Ann"])
     (cam, bob, ann) = (trainees[0], trainees[1], trainees[2])
     cam.play_weeks(1, 10)
     bob.order("H2")
@@ -373,7 +270,7 @@ test "closing ranks a game that stopped after the last ship, but not one that st
 
 test "nothing that's ordered or scheduled for an unplayed week 12 counts" {
   with_server(() => {
-    (tia, class, trainees) = begin_class(["Ann", "Bob"])
+    (tia, class, trainees) = full_class(["Ann", "Bob"])
     (ann, bob) = (trainees[0], trainees[1])
     ann.play_weeks(1, 11)
     ann.order("A1")
@@ -389,7 +286,7 @@ test "nothing that's ordered or scheduled for an unplayed week 12 counts" {
 test "a seat counts the boreholes in the weeks that it has played, and keeps them once withdrawn" {
   with_server(() => {
     tia = sign_up("tia")
-    class = started(start_class(tia, "January", ["Ann", "Bob"]))
+    class = empty_class(tia, ["Ann", "Bob"])
     ann = enroll("ann", class.codes[0])
     for letter in "ABCDEFGHI".chars { ann.order("{letter}1") }
     expect row(tia.get(class.path), "boreholes_drilled") == "0 null"
@@ -407,7 +304,7 @@ test "a seat counts the boreholes in the weeks that it has played, and keeps the
 test "only its player cancels a class's borehole, and only until the class closes" {
   with_server(() => {
     tia = sign_up("tia")
-    class = start_january(tia)
+    class = empty_class(tia)
     (ann, bob) = (enroll("ann", class.codes[0]), enroll("bob", class.codes[1]))
     for plot in ["H2", "C6"] { _ = drill(ann.client, ann.game, plot) }
     expect cancel(tia, ann.game, "H2").status() == 404
@@ -434,9 +331,9 @@ data Debrief is Json { plots: List<RealPlot> }
 
 test "a class's real ground is shown to its members once it's closed, and to nobody before" {
   with_server(() => {
-    (january, eve) = (begin_january(), sign_up("eve"))
-    January { class, tia, ann, h2, .. } = january
-    (path, second) = ("{class.path}/plateau", start_january(tia))
+    (under_way, eve) = (class_under_way(), sign_up("eve"))
+    UnderWay { class, tia, ann, h2, .. } = under_way
+    (path, second) = ("{class.path}/plateau", empty_class(tia))
 
     // Closing another class opens only that one's ground, and only to its own members.
     _ = close_class(tia, second)
@@ -454,8 +351,7 @@ test "a class's real ground is shown to its members once it's closed, and to nob
       <= 120
     expect eve.get(path).status() == 404
 
-    kill()
-    scenarios.start([])
+    kill_and_restart()
     expect ann.client.get(path).body == shown.body and tia.get(path).body == shown.body
 
     other_h2 = tia.get("{second.path}/plateau").json_at("plots.17.levels")
@@ -465,9 +361,9 @@ test "a class's real ground is shown to its members once it's closed, and to nob
 
 test "a trainee who deletes their account is withdrawn at once, and their code stays used" {
   with_server(() => {
-    january = begin_january()
-    January { class, tia, ann, bob, .. } = january
-    january.play_on()
+    under_way = class_under_way()
+    UnderWay { class, tia, ann, bob, .. } = under_way
+    under_way.play_on()
 
     // With a slow disk, anything that's left for a second change would still be waiting.
     set_disk_fault(:slow(1s))
@@ -492,7 +388,7 @@ test "a trainee who deletes their account is withdrawn at once, and their code s
 
 test "a spare code that was used to drill every plot leaves a trace" {
   with_server(() => {
-    (tia, class, trainees) = begin_class(["Cy", "Ann"])
+    (tia, class, trainees) = full_class(["Cy", "Ann"])
     (cy, ann) = (trainees[0], trainees[1])
     for plot in grid.all_plots() { cy.order("{plot}") }
     cy.play_weeks(1, 12)
@@ -505,8 +401,7 @@ test "a spare code that was used to drill every plot leaves a trace" {
     expect conflict(take_seat(sign_up("eve"), class.codes[0])) == "seat_taken"
     expect row(ann.client.get(class.path), "name") == "Ann"
 
-    kill()
-    scenarios.start([])
+    kill_and_restart()
     wait(1h)  // The task that clears up after a removed member runs meanwhile.
     expect tia.get(class.path).json_at("seats.0") == seat
     expect close_class(tia, class).json_at("seats.0") == seat
@@ -518,7 +413,7 @@ test "a spare code that was used to drill every plot leaves a trace" {
 // Dee plays 12 idle weeks, and beats Eve, who pays for a borehole. Returns Tia, the class, Eve and
 // Dee.
 fn dee_beats_eve() -> (TestClient, Started, TestClient, TestClient) {
-  (tia, class, trainees) = begin_class(["Eve", "Dee"])
+  (tia, class, trainees) = full_class(["Eve", "Dee"])
   trainees[0].order("H2")
   for trainee in trainees { trainee.play_weeks(1, 12) }
   (tia, class, trainees[0].client, trainees[1].client)
@@ -542,10 +437,7 @@ test "a winner who leaves after the closing keeps her rank and her place" {
     _ = close_class(tia, class)
     expect leave_as(dee, "dee").status() == 204
 
-    if each(false, true) {
-      kill()
-      scenarios.start([])
-    }
+    if each(false, true) { kill_and_restart() }
 
     for seen in [tia.get(class.path), eve.get(class.path), close_class(tia, class)] {
       expect row(seen, "name") == "Dee Eve" and row(seen, "rank") == "1 2"
@@ -586,7 +478,7 @@ test "leaving changes no figures, and once a class is closed nothing changes its
 ) {
   with_server(() => {
     names: List<Text> = ["ann", "bob", "cam"]
-    (tia, class, trainees) = begin_class(names)
+    (tia, class, trainees) = full_class(names)
     for at, trainee in trainees {
       for plot in grid.all_plots()[..seasons[at].holes] { trainee.order("{plot}") }
       trainee.play_weeks(1, 12 - seasons[at].weeks_short)
@@ -601,10 +493,7 @@ test "leaving changes no figures, and once a class is closed nothing changes its
         :delete_game(who) => _ = trainees[who].client.delete(trainees[who].game)
         :leave(who) => expect leave_as(trainees[who].client, names[who]).status() is 204 | 401
         :close => _ = close_class(tia, class)
-        :restart => {
-          kill()
-          scenarios.start([])
-        }
+        :restart => kill_and_restart()
       }
 
       after = tia.get(class.path)
@@ -620,8 +509,8 @@ test "leaving changes no figures, and once a class is closed nothing changes its
 
 test "deleting a class or its trainer ends its codes at once, and frees its games" {
   with_server(() => {
-    (january, eve) = (begin_january(), sign_up("eve"))
-    January { class, tia, ann, dan, h2, .. } = january
+    (under_way, eve) = (class_under_way(), sign_up("eve"))
+    UnderWay { class, tia, ann, dan, h2, .. } = under_way
     dan.play_weeks(1, 3)
     if each(false, true) { _ = close_class(tia, class) }
 
@@ -637,8 +526,7 @@ test "deleting a class or its trainer ends its codes at once, and frees its game
     expect ann.client.get("{class.path}/plateau").status() == 404
 
     set_disk_fault(:ok)
-    kill()
-    scenarios.start([])
+    kill_and_restart()
     expect sample_h2(dan.client, dan.game, week: 4) == h2
     expect dan.client.delete(dan.game).status() == 204
   })
@@ -647,7 +535,7 @@ test "deleting a class or its trainer ends its codes at once, and frees its game
 test "a trainer's account and class are only deleted with her password, however new the session" {
   with_server(() => {
     joined = sign_up("tia")
-    class = start_january(joined)
+    class = empty_class(joined)
     ann = enroll("ann", class.codes[0])
     for tia in [joined, log_in("tia")] {
       expect tia.call("DELETE", "/me", `{"password":"not my password"}`).status() == 403
@@ -662,7 +550,7 @@ test "a trainer's account and class are only deleted with her password, however 
 
 test "a withdrawn seat's figures go when its class is deleted" {
   with_server(() => {
-    January { class, tia, ann, .. } = begin_january()
+    UnderWay { class, tia, ann, .. } = class_under_way()
     expect leave_as(ann.client, "ann").status() == 204 and tia.delete(class.path).status() == 204
     expect stored_rows("classes").is_empty()
   })
@@ -670,7 +558,7 @@ test "a withdrawn seat's figures go when its class is deleted" {
 
 test "nothing of a class is kept once all of its members have left" {
   with_server(() => {
-    January { tia, ann, bob, cam, dan, .. } = begin_january()
+    UnderWay { tia, ann, bob, cam, dan, .. } = class_under_way()
     names = ["tia", "ann", "bob", "cam", "dan"]
     for at, person in [tia, ann.client, bob.client, cam.client, dan.client] {
       expect leave_as(person.with_header("idempotency-key", "k"), names[at]).status() == 204
@@ -683,7 +571,7 @@ test "nothing of a class is kept once all of its members have left" {
 test "when requests race, a code starts one game and a player gets one seat" {
   with_server(() => {
     (tia, ann, bob) = (sign_up("tia"), sign_up("ann"), sign_up("bob"))
-    class = start_january(tia)
+    class = empty_class(tia)
     tries = [(ann, 0), (ann, 0), (bob, 0), (ann, 1), (bob, 1)]
     replies = simulate(only: [], () => tasks.map_index(tries.size, at => {
       take_seat(tries[at].0, class.codes[tries[at].1])
@@ -699,7 +587,7 @@ test "when requests race, a code starts one game and a player gets one seat" {
 test "when closing races with play and with a new seat, nothing changes after its reply" {
   with_server(() => {
     (tia, eve) = (sign_up("tia"), sign_up("eve"))
-    class = start_january(tia)
+    class = empty_class(tia)
     ann = enroll("ann", class.codes[0])
     replies = simulate(only: [], () => tasks.map_index(3, at => match at {
       0 => play(ann.client, ann.game, 1)
@@ -718,7 +606,7 @@ test "when closing races with play and with a new seat, nothing changes after it
 test "whatever fails, a code is used just if its game was started" {
   with_server(() => {
     (tia, ann, eve) = (sign_up("tia"), sign_up("ann"), sign_up("eve"))
-    class = start_january(tia)
+    class = empty_class(tia)
     reply = simulate(() => take_seat(ann, class.codes[0]))
     was_seated = game_count(ann) == 1
     if reply.end is :status(201) { expect was_seated }
@@ -732,7 +620,7 @@ test "whatever fails, a code is used just if its game was started" {
 
 test "when leaving races with closing and with play, the closing's results are final" {
   with_server(() => {
-    (tia, class, trainees) = begin_class(["Ann", "Bob"])
+    (tia, class, trainees) = full_class(["Ann", "Bob"])
     (ann, bob) = (trainees[0], trainees[1])
     for trainee in trainees { trainee.play_weeks(1, 11) }
     ann.order("A1")
@@ -756,7 +644,7 @@ test "when leaving races with closing and with play, the closing's results are f
 test "whatever fails while a trainee leaves, each of her seats has its figures" {
   with_server(() => {
     tia = sign_up("tia")
-    (open, closed, ann) = (start_january(tia), start_january(tia), sign_up("ann"))
+    (open, closed, ann) = (empty_class(tia), empty_class(tia), sign_up("ann"))
     for class in [open, closed] { _ = sample_h2(ann, sit(ann, class.codes[0])) }
     _ = close_class(tia, closed)
     reply = simulate(() => leave_as(ann, "ann"))
@@ -777,12 +665,11 @@ test "a class is started, and a seat taken, once for each idempotency key" {
   with_server(() => {
     tia = sign_up("tia").with_header("idempotency-key", "k")
     ann = sign_up("ann").with_header("idempotency-key", "k")
-    class = start_january(tia)
+    class = empty_class(tia)
     seated = take_seat(ann, class.codes[0])
 
-    kill()
-    scenarios.start([])
-    expect start_january(tia) == class and take_seat(ann, class.codes[0]).body == seated.body
+    kill_and_restart()
+    expect empty_class(tia) == class and take_seat(ann, class.codes[0]).body == seated.body
     expect tia.get("/classes").int_at("classes.size") == 1 and game_count(ann) == 1
   })
 }
@@ -798,7 +685,7 @@ fn Trainee.explore(self, plot: Str) -> Reply {
 test "a classmate can't tell what Ann has found" {
   set_time_limit(5m)
   two_worlds.run(with_server, worlds => {
-    class = start_january(sign_up("tia"))
+    class = empty_class(sign_up("tia"))
     (ann, bob) = (enroll("ann", class.codes[0]), enroll("bob", class.codes[1]))
     _ = sample_h2(bob.client, bob.game)
     _ = worlds.secretly_either(

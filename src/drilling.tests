@@ -1,7 +1,9 @@
 // Scenes in which a player cancels boreholes, on the real server.
 import tasks
-import server/scenarios { Reply, TestClient, kill, start, stored_rows }
-import ./scenes/helpers { bookings, cancel, drill, drill_all, play, schedule, strip_c6, with_game }
+import server/scenarios { Reply, TestClient, stored_rows }
+import ./scenes/helpers {
+  bookings, cancel, drill, drill_all, kill_and_restart, play, schedule, strip_c6, with_game,
+}
 
 with scenarios
 
@@ -22,8 +24,7 @@ test "a canceled borehole leaves the list and the map, costs nothing and gives n
     expect ann.get("{game}/map").body.lines()[6]
       == "6   ?    ?    ?    ?    ?    ?    ?    ?    ?    ?"
 
-    kill()
-    start([])
+    kill_and_restart()
     expect ann.get("{game}/boreholes").body == left.body
     expect drilling_cost(play(ann, game, 1)) == -40_000 and sample_count(ann, game) == 2
   })
@@ -110,8 +111,7 @@ test "a repeat under its key doesn't cancel a plot that's been ordered again" {
     first = cancel(keyed, game, "H2")
     drill_all(ann, game, "H2")
 
-    kill()
-    start([])
+    kill_and_restart()
     expect cancel(keyed, game, "H2").body == first.body
     expect bookings(ann.get("{game}/boreholes")) == "C6 1-4, H2 2-5"
   })

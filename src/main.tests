@@ -3,13 +3,13 @@ import tasks
 import server/access_test { Customer }
 import server/request_search
 import server/scenarios {
-  Reply, TestClient, anonymous, as_user, day, kill, served_routes, start, stored_rows, wait,
+  Reply, TestClient, anonymous, as_user, day, served_routes, stored_rows, wait,
 }
 import server/two_worlds
 import ./grid { Plot }
 import ./scenes/helpers {
-  cancel, drill, leave_as, load_ship_1, log_in, mine_c6, play, restore_c6, schedule, sign_up,
-  start_class, start_game, strip_c6, take_seat, with_game, with_server,
+  cancel, drill, kill_and_restart, leave_as, load_ship_1, log_in, mine_c6, play, restore_c6,
+  schedule, sign_up, start_class, start_game, strip_c6, take_seat, with_game, with_server,
 }
 
 with scenarios
@@ -20,8 +20,7 @@ test "a game is started once for each idempotency key, even across a crash" {
     first = ann.post("/games", "")
     expect first.status() == 201
 
-    kill()
-    start([])
+    kill_and_restart()
     expect ann.post("/games", "").text_at("id") == first.text_at("id")
     expect anonymous().post("/games", "").status() == 401
   })
@@ -299,8 +298,7 @@ test "each week reveals what was dug, what was earned and what land was restored
       == `{"open_plots":0,"restored_plots":1,"restored_hectares":0.25}`
     expect ann.get(game).int_at("profit") == -164_000 - 40_000 - 114_000
 
-    kill()
-    start([])
+    kill_and_restart()
     expect ann.get("{game}/weeks/1").body == first.body
       and ann.get("{game}/weeks/3").body == third.body
   })

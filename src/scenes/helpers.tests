@@ -1,7 +1,7 @@
 // What the scenes in this folder share. A scene runs the real server on a simulated network, disk
 // and clock.
 import json
-import server/scenarios { Reply, TestClient, anonymous, as_user }
+import server/scenarios { Reply, TestClient, anonymous, as_user, kill, start }
 import ../main
 
 pub fn with_server(scenario: fn()) { scenarios.run(main.main, scenario) }
@@ -12,6 +12,11 @@ pub fn with_game(scene: fn(TestClient, Str)) {
     ann = sign_up("ann")
     scene(ann, start_game(ann))
   })
+}
+
+pub fn kill_and_restart() {
+  kill()
+  start([])
 }
 
 pub fn sign_up(name: Str) -> TestClient {
