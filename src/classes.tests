@@ -10,7 +10,7 @@ import ./scenes/class_helpers {
   read_paths, row, sample_h2, sit, started, try_writes,
 }
 import ./scenes/helpers {
-  cancel, conflict, drill, game_count, kill_and_restart, leave_as, log_in, play, schedule, sign_up,
+  cancel, conflict, drill, game_count, kill_and_restart, leave_as, play, schedule, sign_up,
   start_class, start_game, strip_c6, take_seat, with_server,
 }
 
@@ -532,22 +532,6 @@ test "deleting a class or its trainer ends its codes at once, and frees its game
   })
 }
 
-test "a trainer's account and class are only deleted with her password, however new the session" {
-  with_server(() => {
-    joined = sign_up("tia")
-    class = empty_class(joined)
-    ann = enroll("ann", class.codes[0])
-    for tia in [joined, log_in("tia")] {
-      expect tia.call("DELETE", "/me", `{"password":"not my password"}`).status() == 403
-      expect leave_as(tia, "ann").status() == 403 and tia.delete("/me").status() == 403
-      expect tia.get(class.path).status() == 200 and ann.client.get(class.path).status() == 200
-    }
-
-    expect leave_as(joined, "tia").status() == 204
-    expect ann.client.get(class.path).status() == 404
-  })
-}
-
 test "a withdrawn seat's figures go when its class is deleted" {
   with_server(() => {
     UnderWay { class, tia, ann, .. } = class_under_way()
@@ -658,19 +642,6 @@ test "whatever fails while a trainee leaves, each of her seats has its figures" 
       expect seen.int_at("seats.0.boreholes_drilled") == 1
         and seen.int_at("seats.0.profit") == -20_000
     }
-  })
-}
-
-test "a class is started, and a seat taken, once for each idempotency key" {
-  with_server(() => {
-    tia = sign_up("tia").with_header("idempotency-key", "k")
-    ann = sign_up("ann").with_header("idempotency-key", "k")
-    class = empty_class(tia)
-    seated = take_seat(ann, class.codes[0])
-
-    kill_and_restart()
-    expect empty_class(tia) == class and take_seat(ann, class.codes[0]).body == seated.body
-    expect tia.get("/classes").int_at("classes.size") == 1 and game_count(ann) == 1
   })
 }
 

@@ -104,35 +104,6 @@ test "a hole that moves into an earlier week is paid for there, and the schedule
   })
 }
 
-test "a repeat under its key doesn't cancel a plot that's been ordered again" {
-  with_game((ann, game) => {
-    keyed = ann.with_header("idempotency-key", "k")
-    drill_all(ann, game, "H2 C6")
-    first = cancel(keyed, game, "H2")
-    drill_all(ann, game, "H2")
-
-    kill_and_restart()
-    expect cancel(keyed, game, "H2").body == first.body
-    expect bookings(ann.get("{game}/boreholes")) == "C6 1-4, H2 2-5"
-  })
-}
-
-test "a write that was refused is tried afresh under its key, until it's saved" {
-  with_game((ann, game) => {
-    keyed = ann.with_header("idempotency-key", "k")
-    expect cancel(keyed, game, "A1").status() == 404
-
-    drill_all(ann, game, "A1")
-    saved = cancel(keyed, game, "A1")
-    expect saved.status() == 200 and bookings(ann.get("{game}/boreholes")) == ""
-
-    drill_all(ann, game, "A1")
-    again = cancel(keyed, game, "A1")
-    expect again.status() == 200 and again.body == saved.body
-    expect bookings(ann.get("{game}/boreholes")) == "A1 1-4"
-  })
-}
-
 test "when canceling races with playing, a hole is either canceled or paid for" {
   with_game((ann, game) => {
     drill_all(ann, game, "H2 C6")

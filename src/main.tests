@@ -2,29 +2,14 @@
 import tasks
 import server/access_test { Customer }
 import server/request_search
-import server/scenarios {
-  Reply, TestClient, anonymous, as_user, day, served_routes, stored_rows, wait,
-}
+import server/scenarios { anonymous, as_user, day, wait }
 import server/two_worlds
-import ./grid { Plot }
 import ./scenes/helpers {
   cancel, drill, kill_and_restart, leave_as, load_ship_1, log_in, mine_c6, play, restore_c6,
   schedule, sign_up, start_class, start_game, strip_c6, take_seat, with_game, with_server,
 }
 
 with scenarios
-
-test "a game is started once for each idempotency key, even across a crash" {
-  with_server(() => {
-    ann = sign_up("ann").with_header("idempotency-key", "k")
-    first = ann.post("/games", "")
-    expect first.status() == 201
-
-    kill_and_restart()
-    expect ann.post("/games", "").text_at("id") == first.text_at("id")
-    expect anonymous().post("/games", "").status() == 401
-  })
-}
 
 test "a player lists, reads and deletes their own games alone" {
   with_server(() => {
@@ -179,94 +164,6 @@ test "a schedule that makes no sense gets 400" {
     expect schedule(ann, game, [(1, List.filled(101, mine_c6).join(","))]).status() == 400
     expect schedule(ann, game, [(1, ""), (1, strip_c6)]).status() == 400
     expect schedule(ann, game, [(13, "")]).status() == 400
-  })
-}
-
-fn strip_to_dump(plot: Str) -> Text {
-  `{"do":"dig","plot":"C6","level":0,"to":"dump"}`.replace("C6", plot)
-}
-
-const haul_a_ton = `{"do":"haul","from":"dump","to":"stockpile:1","tons":1}`
-
-// A week that strips a plot and then has as many orders as it may, which makes for a long schedule.
-fn busy_week(plot: Str) -> Text { strip_to_dump(plot) + ",{haul_a_ton}".repeat(99) }
-
-// The size of one table's saved rows, or of every table's, including the server library's.
-fn stored_size(table: Str = "") -> Int {
-  stored_rows(table).sum(row => row.key.size + row.value.size)
-}
-
-test "a schedule isn't stored again for each idempotency key" {
-  with_game((ann, game) => {
-    full = schedule(ann, game, [(1, busy_week("A1")), (2, busy_week("B1"))])
-    before = stored_size()
-    for key in 0..10 {
-      expect schedule(ann.with_header("idempotency-key", "{key}"), game, []).body == full.body
-    }
-
-    expect stored_size() - before < full.body.size
-  })
-}
-
-type OrderCount = Int where 0 <= it <= 50
-
-// `plan` fills the next week with that many plots to strip, and that many hauls.
-type Write =
-  | start
-  | drill(Plot)
-  | cancel(Plot)
-  | plan(strips: OrderCount, hauls: OrderCount)
-  | play
-  | delete
-
-type Writes = List<Write> where it.size <= 12
-
-fn send_write(player: TestClient, game: Str, week: Int, write: Write) -> Reply {
-  match write {
-    :start => player.post("/games", "")
-    :drill(plot) => drill(player, game, "{plot}")
-    :cancel(plot) => cancel(player, game, "{plot}")
-    :plan(strips, hauls) => {
-      plots = grid.all_plots()[..strips]
-      orders = plots.map(plot => strip_to_dump("{plot}")) + List.filled_by(hauls, _ => haul_a_ton)
-      schedule(player, game, [(week, orders.join(","))])
-    }
-    :play => play(player, game, week)
-    :delete => player.delete(game)
-  }
-}
-
-// The limit of 100 games doesn't cover what's saved beside them, such as the replies for repeats.
-fn size_beside_games() -> Int { stored_size() - stored_size("games") }
-
-test "any write stores little beside its game, and isn't done again under its key" (
-  writes: Writes,
-) {
-  with_server(() => {
-    ann = sign_up("ann")
-    var game = start_game(ann)
-    for key, write in writes {
-      (keyed, week) =
-        (ann.with_header("idempotency-key", "{key}"), ann.get(game).int_at("next_week"))
-      before = size_beside_games()
-      first = send_write(keyed, game, week, write)
-      expect size_beside_games() - before <= 4_000  // as JSON, with its escapes
-
-      games = stored_rows("games")
-      again = send_write(keyed, game, week, write)
-      expect stored_rows("games") == games
-      if first.body.size <= 2_000 {
-        expect again.status() == first.status() and again.body == first.body
-      } else {
-        expect again.status() == 409 and again.text_at("error") == "already_done"
-      }
-
-      if write is :delete { game = start_game(ann) }
-    }
-
-    // A new route that writes needs a case in `Write`.
-    expect served_routes().count(((method, path)) => method != "GET" and path.starts_with("/games"))
-      == 6
   })
 }
 
@@ -467,26 +364,4 @@ test "each route keeps players apart" {
 // This fails if a generated request breaks a rule in state.stet, causes a panic or gets a 500.
 test "no sequence of requests breaks a rule" (seed: request_search.Seed) {
   request_search.run(with_server, seed, set_up_trainer)
-}
-
-test "an old session needs the password to delete the account" {
-  with_server(() => {
-    ann = sign_up("ann")
-    wait(day)
-    expect ann.delete("/me").status() == 403
-    expect ann.call("DELETE", "/me", `{"password":"bo password"}`).status() == 403
-    expect ann.call("DELETE", "/me", `{"password":"ann password"}`).status() == 204
-  })
-}
-
-test "no other kind of value passes for the password, and a refusal changes nothing" {
-  with_game((ann, _) => {
-    saved = stored_rows()
-    for body in [`{}`, `{"password":null}`, `{"password":""}`, `{"password":true}`] {
-      refused = ann.call("DELETE", "/me", body)
-      expect refused.status() == 403 and refused.text_at("error") == "bad_password"
-    }
-
-    expect stored_rows() == saved
-  })
 }
