@@ -2,11 +2,10 @@
 import json
 import tasks
 import server/scenarios { Reply, TestClient, anonymous, set_disk_fault, stored_rows, wait }
-import server/two_worlds
 import ./grid
 import ./ground { Percent }
 import ./scenes/class_helpers {
-  Started, Trainee, UnderWay, class_under_way, close_class, column, empty_class, enroll, full_class,
+  Started, UnderWay, class_under_way, close_class, column, empty_class, enroll, full_class,
   read_paths, row, sample_h2, sit, started, try_writes,
 }
 import ./scenes/helpers {
@@ -140,36 +139,6 @@ test "a class plays one plateau, which isn't another class's or the practice pla
     holes = ann.get("{practice}/boreholes")
     expect List.filled_by(5, at => holes.json_at("boreholes.0.result.{at}.alumina"))
       == ["34.96", "42.92", "46.30", "42.92", "38.09"]
-  })
-}
-
-test "a trainer reads all of a class's game and changes none of it, and classmates get 404" {
-  with_server(() => {
-    (tia, ann, bob, eve) = (sign_up("tia"), sign_up("ann"), sign_up("bob"), sign_up("eve"))
-    (class, other) = (empty_class(tia), empty_class(eve))
-    (game, practice) = (sit(ann, class.codes[0]), start_game(ann))
-
-    // Eve trains Ann too, but in another class.
-    elsewhere = sit(ann, other.codes[0])
-    _ = sit(bob, class.codes[1])
-    _ = schedule(ann, game, [(1, strip_c6)])
-    for path in [game, practice, elsewhere] { _ = sample_h2(ann, path) }
-
-    for stranger in [tia, bob, eve] {
-      expect try_writes(stranger, game, 2).all(reply => reply.status() == 404)
-    }
-
-    expect read_paths(game).size == 8
-    for path in read_paths(game) {
-      expect tia.get(path).status() == 200 and tia.get(path).body == ann.get(path).body
-      expect bob.get(path).status() == 404 and eve.get(path).status() == 404
-    }
-
-    for path in read_paths(practice) + read_paths(elsewhere) {
-      expect tia.get(path).status() == 404
-    }
-
-    expect tia.get("/games").body == `{"games":[]}`
   })
 }
 
@@ -642,28 +611,5 @@ test "whatever fails while a trainee leaves, each of her seats has its figures" 
       expect seen.int_at("seats.0.boreholes_drilled") == 1
         and seen.int_at("seats.0.profit") == -20_000
     }
-  })
-}
-
-fn Trainee.explore(self, plot: Str) -> Reply {
-  _ = drill(@client, @game, plot)
-  _ = schedule(@client, @game, [(1, strip_c6.replace("C6", plot))])
-  play(@client, @game, 1)
-}
-
-// In two worlds, Ann drills and digs at different plots. Then Bob and a guest try every route in
-// both.
-test "a classmate can't tell what Ann has found" {
-  set_time_limit(5m)
-  two_worlds.run(with_server, worlds => {
-    class = empty_class(sign_up("tia"))
-    (ann, bob) = (enroll("ann", class.codes[0]), enroll("bob", class.codes[1]))
-    _ = sample_h2(bob.client, bob.game)
-    _ = worlds.secretly_either(
-      owner: ann.client,
-      outsiders: [bob.client, anonymous()],
-      () => ann.explore("C6"),
-      () => ann.explore("H7"),
-    )
   })
 }

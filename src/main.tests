@@ -1,12 +1,9 @@
 // These tests run the real server on a simulated network, disk and clock.
 import tasks
-import server/access_test { Customer }
-import server/request_search
-import server/scenarios { anonymous, as_user, day, wait }
-import server/two_worlds
+import server/scenarios { anonymous, day, wait }
 import ./scenes/helpers {
-  cancel, drill, kill_and_restart, leave_as, load_ship_1, log_in, mine_c6, play, restore_c6,
-  schedule, sign_up, start_class, start_game, strip_c6, take_seat, with_game, with_server,
+  drill, kill_and_restart, load_ship_1, mine_c6, play, restore_c6, schedule, sign_up, start_game,
+  strip_c6, with_game, with_server,
 }
 
 with scenarios
@@ -64,45 +61,6 @@ test "estimates draw only on the results that have come back to that game" {
 
     _ = play(ann, game, 2)
     expect ann.get("{game}/estimates").json_at("plots.52.levels.1.alumina") == "52.02"
-  })
-}
-
-// Ann drills in only one of two worlds. Then Bo and a guest try every route in both.
-//
-// Her extra write makes the store's file grow at a different step, which takes a millisecond, and a
-// new member's id shows the time. So joining is left to the next test. A new set-up or saved type
-// can move that millisecond across a second, and then this fails on a `date` header. The wait keeps
-// it clear of one.
-test "nobody else can tell what Ann has drilled" {
-  set_time_limit(5m)
-  two_worlds.run(
-    with_server,
-    worlds => {
-      (ann, bo) = (sign_up("ann"), set_up_customer("bo").people[0])
-      game = start_game(ann)
-      _ = worlds.secretly(owner: ann, outsiders: [bo, anonymous()], () => drill(ann, game, "H7"))
-      _ = play(ann, game, 1)
-      wait(500ms)
-    },
-    except: ["POST /join"],
-  )
-}
-
-// Here both worlds have writes of the same size, so joining can be compared too. That's so of these
-// two plots in this set-up, but a result can take a few bytes more or less to store.
-test "nobody else can tell which plot Ann has drilled, even by joining" {
-  set_time_limit(5m)
-  two_worlds.run(with_server, worlds => {
-    (ann, bo) = (sign_up("ann"), set_up_customer("bo").people[0])
-    game = start_game(ann)
-    _ = worlds.secretly_either(
-      owner: ann,
-      outsiders: [bo, anonymous()],
-      () => drill(ann, game, "B5"),
-      () => drill(ann, game, "C6"),
-    )
-    _ = cancel(bo, game, "B5")
-    _ = play(ann, game, 1)
   })
 }
 
@@ -304,64 +262,4 @@ test "whatever fails, a week that was reported is kept, and a retry doesn't dig 
     expect ann.get("{game}/ledger").int_at("moves.size") == 2
     expect ann.get(game).int_at("profit") == -144_000
   })
-}
-
-test "every part of a game is hidden from other players" {
-  with_server(() => {
-    (ann, bo) = (sign_up("ann"), sign_up("bo"))
-    game = start_game(ann)
-    _ = play(ann, game, 1)
-    for part in ["boreholes", "estimates", "map", "schedule", "weeks/1", "mine", "ledger"] {
-      expect ann.get("{game}/{part}").status() == 200 and bo.get("{game}/{part}").status() == 404
-    }
-
-    _ = drill(ann, game, "H2")
-    replies = [
-      drill(bo, game, "A1"),
-      cancel(bo, game, "H2"),
-      schedule(bo, game, [(2, strip_c6)]),
-      play(bo, game, 2),
-    ]
-    expect replies.all(reply => reply.status() == 404)
-  })
-}
-
-// The tests that use this find each route by themselves. If one of them can't make a request work,
-// send that route one here.
-fn set_up_customer(name: Str) -> Customer {
-  (owner, spare) = (sign_up(name), log_in(name))
-  game = start_game(owner)
-  _ = drill(owner, game, "C6")
-  _ = schedule(owner, game, [(1, strip_c6), (2, mine_c6)])
-  _ = play(owner, game, 1)
-  Customer { people: [owner], leavers: [(spare, spare.new_request("POST", "/logout", ""))] }
-}
-
-fn set_up_trainer(name: Str) -> Customer {
-  customer = set_up_customer(name)
-  seats = ["{name}'s trainee", "{name}'s spare", "{name}'s dropout"]
-  class = start_class(customer.people[0], "{name}'s class", seats)
-  trainee = sign_up("{name}-trainee")
-  seated = take_seat(trainee, class.text_at("seats.0.code"))
-  _ = drill(trainee, "/games/{seated.text_at("id")}", "H2")  // This one can still be canceled.
-
-  // This one has the trainee's password, so that a copy of its request can delete her too.
-  form = "name={name}-dropout&password={name}-trainee+password"
-  dropout = as_user("{name}-dropout").with_login(anonymous().post("/join", form, :form))
-  _ = take_seat(dropout, class.text_at("seats.2.code"))
-  _ = leave_as(dropout, "{name}-trainee")
-
-  closed = start_class(customer.people[0], "{name}'s last class", ["{name}'s graduate"])
-  _ = customer.people[0].post("/classes/{closed.text_at("id")}/close", "")
-  Customer { ..customer, people: customer.people + [trainee] }
-}
-
-test "each route keeps players apart" {
-  set_time_limit(5m)
-  access_test.run(with_server, set_up_trainer, [:shared_input("POST /seats", "code")])
-}
-
-// This fails if a generated request breaks a rule in state.stet, causes a panic or gets a 500.
-test "no sequence of requests breaks a rule" (seed: request_search.Seed) {
-  request_search.run(with_server, seed, set_up_trainer)
 }

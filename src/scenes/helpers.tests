@@ -1,6 +1,7 @@
 // What the scenes in this folder share. A scene runs the real server on a simulated network, disk
 // and clock.
 import json
+import server/access_test { Customer }
 import server/scenarios { Reply, TestClient, anonymous, as_user, kill, start }
 import ../main
 
@@ -87,6 +88,16 @@ pub fn take_seat(player: TestClient, code: Str) -> Reply {
 pub fn conflict(reply: Reply) -> Text {
   expect reply.status() == 409
   reply.text_at("error")
+}
+
+// A player with a game in progress, who gives the tests that try every route something to send.
+pub fn set_up_customer(name: Str) -> Customer {
+  (owner, spare) = (sign_up(name), log_in(name))
+  game = start_game(owner)
+  _ = drill(owner, game, "C6")
+  _ = schedule(owner, game, [(1, strip_c6), (2, mine_c6)])
+  _ = play(owner, game, 1)
+  Customer { people: [owner], leavers: [(spare, spare.new_request("POST", "/logout", ""))] }
 }
 
 // These orders are at C6, which has ore from level 2 on the practice plateau.
