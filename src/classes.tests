@@ -9,8 +9,8 @@ import ./scenes/class_helpers {
   read_paths, row, sample_h2, sit, started, try_writes,
 }
 import ./scenes/helpers {
-  cancel, conflict, drill, game_count, kill_and_restart, leave_as, play, schedule, sign_up,
-  start_class, start_game, strip_c6, take_seat, with_server,
+  conflict, game_count, kill_and_restart, leave_as, play, schedule, sign_up, start_class,
+  start_game, strip_c6, take_seat, with_server,
 }
 
 with scenarios
@@ -267,28 +267,6 @@ test "a seat counts the boreholes in the weeks that it has played, and keeps the
     expect leave_as(ann.client, "ann").status() == 204
     left = tia.get(class.path)
     expect row(left, "boreholes_drilled") == "7 null" and row(left, "profit") == "-140000 null"
-  })
-}
-
-test "only its player cancels a class's borehole, and only until the class closes" {
-  with_server(() => {
-    tia = sign_up("tia")
-    class = empty_class(tia)
-    (ann, bob) = (enroll("ann", class.codes[0]), enroll("bob", class.codes[1]))
-    for plot in ["H2", "C6"] { _ = drill(ann.client, ann.game, plot) }
-    expect cancel(tia, ann.game, "H2").status() == 404
-    expect cancel(bob.client, ann.game, "H2").status() == 404
-    expect cancel(ann.client, ann.game, "H2").status() == 200
-
-    c6_alone = `{"boreholes":[{"plot":"C6","drilled_on":1,"ready_on":4,"result":null}]}`
-    expect tia.get("{ann.game}/boreholes").body == c6_alone
-
-    _ = close_class(tia, class)
-    for plot in ["C6", "J8"] {
-      expect conflict(cancel(ann.client, ann.game, plot)) == "class_closed"
-    }
-
-    expect tia.get("{ann.game}/boreholes").body == c6_alone
   })
 }
 

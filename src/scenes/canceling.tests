@@ -1,8 +1,10 @@
-// Scenes in which a player cancels boreholes, on the real server.
+// Canceling boreholes.
 import tasks
 import server/scenarios { Reply, TestClient, stored_rows }
-import ./scenes/helpers {
-  bookings, cancel, drill, drill_all, kill_and_restart, play, schedule, strip_c6, with_game,
+import ./class_helpers { close_class, empty_class, enroll }
+import ./helpers {
+  bookings, cancel, conflict, drill, drill_all, kill_and_restart, play, schedule, sign_up, strip_c6,
+  with_game, with_server,
 }
 
 with scenarios
@@ -143,5 +145,27 @@ test "whatever fails, a hole that was reported as canceled stays so, and a retry
 
     expect cancel(ann, game, "H2").status() == if was_canceled { 404 } else { 200 }
     expect bookings(ann.get("{game}/boreholes")) == "C6 1-4"
+  })
+}
+
+test "only its player cancels a class's borehole, and only until the class closes" {
+  with_server(() => {
+    tia = sign_up("tia")
+    class = empty_class(tia)
+    (ann, bob) = (enroll("ann", class.codes[0]), enroll("bob", class.codes[1]))
+    for plot in ["H2", "C6"] { _ = drill(ann.client, ann.game, plot) }
+    expect cancel(tia, ann.game, "H2").status() == 404
+    expect cancel(bob.client, ann.game, "H2").status() == 404
+    expect cancel(ann.client, ann.game, "H2").status() == 200
+
+    c6_alone = `{"boreholes":[{"plot":"C6","drilled_on":1,"ready_on":4,"result":null}]}`
+    expect tia.get("{ann.game}/boreholes").body == c6_alone
+
+    _ = close_class(tia, class)
+    for plot in ["C6", "J8"] {
+      expect conflict(cancel(ann.client, ann.game, plot)) == "class_closed"
+    }
+
+    expect tia.get("{ann.game}/boreholes").body == c6_alone
   })
 }
