@@ -1,9 +1,20 @@
 // Sessions, and the password that's needed to delete an account.
 import server/scenarios { day, stored_rows, wait }
 import ./class_helpers { empty_class, enroll }
-import ./helpers { leave_as, log_in, sign_up, with_game, with_server }
+import ./helpers { kill_and_restart, leave_as, log_in, sign_up, with_game, with_server }
 
 with scenarios
+
+test "logging out ends just that session, even after a restart" {
+  with_game((first, game) => {
+    second = log_in("ann")
+    expect first.post("/logout", "").status() == 204
+    expect first.get(game).status() == 401 and second.get(game).status() == 200
+
+    kill_and_restart()
+    expect first.get(game).status() == 401 and second.get(game).status() == 200
+  })
+}
 
 test "an account is only deleted with its password, however old the session" {
   with_server(() => {
@@ -40,5 +51,15 @@ test "a trainer's account and class are only deleted with her password, however 
 
     expect leave_as(joined, "tia").status() == 204
     expect ann.client.get(class.path).status() == 404
+  })
+}
+
+test "a body that has no field for the password is refused, and deletes nothing" {
+  with_game((first, game) => {
+    second = log_in("ann")
+    _ = first.post("/logout", "")
+    expect second.call("DELETE", "/me", "[]").status() == 415
+    expect second.call("DELETE", "/me", "ann password", :text).status() == 403
+    expect second.get(game).status() == 200
   })
 }

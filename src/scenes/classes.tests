@@ -4,7 +4,7 @@ import ./class_helpers {
   UnderWay, class_under_way, close_class, column, empty_class, sample_h2, sit, started,
 }
 import ./helpers {
-  kill_and_restart, leave_as, sign_up, start_class, start_game, take_seat, with_server,
+  conflict, kill_and_restart, leave_as, sign_up, start_class, start_game, take_seat, with_server,
 }
 
 with scenarios
@@ -74,6 +74,18 @@ test "a trainer has at most 20 classes, which are listed oldest first" {
 
     _ = tia.delete(classes[0].path)
     expect start_class(tia, "One more", ["Ann"]).status() == 201
+  })
+}
+
+test "a closed class still counts toward the limit of 20" {
+  with_server(() => {
+    tia = sign_up("tia")
+    classes = List.filled_by(20, _ => empty_class(tia))
+    expect close_class(tia, classes[0]).status() == 200
+
+    refused = start_class(tia, "One more", ["Ann"])
+    expect conflict(refused) == "conflict"
+    expect refused.text_at("message") == "You have too many classes. Delete one first."
   })
 }
 

@@ -5,11 +5,12 @@ import server/scenarios
 import ../grid
 import ../ground { Percent }
 import ./class_helpers {
-  UnderWay, class_under_way, close_class, column, empty_class, enroll, read_paths, row, sample_h2,
-  try_writes,
+  UnderWay, class_under_way, close_class, column, empty_class, enroll, full_class, read_paths, row,
+  sample_h2, try_writes,
 }
 import ./helpers {
-  conflict, game_count, kill_and_restart, play, sign_up, start_game, take_seat, with_server,
+  cancel, conflict, game_count, kill_and_restart, play, schedule, sign_up, start_game, take_seat,
+  with_server,
 }
 
 with scenarios
@@ -56,6 +57,22 @@ test "closing is final, ends play, and shows every trainee the standings" {
 
     expect row(seen, "code") == "null null null null null"
     expect column(seen, "game") == [ann.game_id()] + List<Text>.filled(4, "null")
+  })
+}
+
+test "input that makes no sense gets 404 or 400 in a closed class too" {
+  with_server(() => {
+    (tia, class, trainees) = full_class(["Ann"])
+    (ann, game) = (trainees[0].client, trainees[0].game)
+    _ = close_class(tia, class)
+
+    expect conflict(cancel(ann, game, "J8")) == "class_closed"
+    expect cancel(ann, game, "K1").status() == 404
+
+    buried = `{"do":"dig","plot":"A1","level":1,"to":"dump"}`
+    too_deep = `{"do":"dig","plot":"A1","level":6,"to":"dump"}`
+    expect conflict(schedule(ann, game, [(1, buried)])) == "class_closed"
+    expect schedule(ann, game, [(1, too_deep)]).status() == 400
   })
 }
 

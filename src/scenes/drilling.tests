@@ -65,3 +65,27 @@ test "the map shows estimated ore, boreholes, pits and restored land" {
       == "6   2*   2   farm  2    .    .    .    .    .    .*"
   })
 }
+
+test "one sample fills the whole map, whose key says what counts as ore" {
+  with_game((ann, game) => {
+    _ = drill(ann, game, "H2")
+    _ = play(ann, game, 1)
+    expect ann.get("{game}/map").body == """
+          A    B    C    D    E    F    G    H    I    J
+      1   3    3    3    3    3    3    3    3    3    3
+      2   3    3    3    3    3    3    3    3*   3    3
+      3   3    3    3    3    3    3    3    3    3    3
+      4   3    3    3    3    3    3    3    3    3    3
+      5   3    3    3    3    3    3    3    3    3    3
+      6   3    3    3    3    3    3    3    3    3    3
+      7   3    3    3    3    3    3    3    3    3    3
+      8   3    3    3    3    3    3    3    3    3    3
+
+      1-5   blocks left that are estimated at 42.00% alumina or more, and 5.00% silica or less
+      .     no such blocks      ?     no samples yet
+      *     sampled             +     borehole ordered
+      [ ]   open pit            farm  restored
+
+      """
+  })
+}

@@ -1,7 +1,7 @@
 // Taking a seat with its code.
 import tasks
 import server/scenarios
-import ./class_helpers { column, empty_class }
+import ./class_helpers { close_class, column, empty_class, enroll }
 import ./helpers { conflict, game_count, sign_up, start_game, take_seat, with_server }
 
 with scenarios
@@ -45,6 +45,22 @@ test "a seat counts toward the limit of 100 games, and its code can be used once
     _ = ann.delete(games[0])
     expect take_seat(ann, class.codes[0]).status() == 201
     expect ann.post("/games", "").status() == 409
+  })
+}
+
+test "a seat's own refusals come before the limit of 100 games" {
+  with_server(() => {
+    (tia, ann) = (sign_up("tia"), sign_up("ann"))
+    (open, closed) = (empty_class(tia), empty_class(tia))
+    _ = close_class(tia, closed)
+    _ = enroll("bob", open.codes[1])
+    for _ in 0..100 { _ = start_game(ann) }
+
+    expect conflict(take_seat(ann, closed.codes[0])) == "class_closed"
+    expect conflict(take_seat(ann, open.codes[1])) == "seat_taken"
+    refused = take_seat(ann, open.codes[0])
+    expect conflict(refused) == "conflict"
+    expect refused.text_at("message") == "You have too many games. Delete one first."
   })
 }
 

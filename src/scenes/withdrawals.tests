@@ -4,10 +4,12 @@ import tasks
 import server/scenarios { Reply, TestClient, set_disk_fault, stored_rows, wait }
 import ../grid
 import ./class_helpers {
-  Started, UnderWay, class_under_way, close_class, column, empty_class, full_class, row, sample_h2,
-  sit,
+  Started, UnderWay, class_under_way, close_class, column, empty_class, enroll, full_class, row,
+  sample_h2, sit,
 }
-import ./helpers { conflict, kill_and_restart, leave_as, play, sign_up, take_seat, with_server }
+import ./helpers {
+  conflict, kill_and_restart, leave_as, play, schedule, sign_up, take_seat, with_server,
+}
 
 with scenarios
 
@@ -96,6 +98,51 @@ test "a winner who leaves after the closing keeps her rank and her place" {
       expect row(seen, "status") == "withdrawn finished" and seen.json_at("seats.0.game") == "null"
       expect row(seen, "profit") == "-1080000 -1100000"
     }
+  })
+}
+
+test "seats that are withdrawn after the closing keep their land and their ties" {
+  with_server(() => {
+    (tia, class, trainees) = full_class(["Cam", "Ann", "Bob"])
+    (cam, ann, bob) = (trainees[0], trainees[1], trainees[2])
+    orders = [
+      `{"do":"dig","plot":"A1","level":0,"to":"topsoil:A1"}`,
+      `{"do":"replant","plot":"A1"}`,
+      `{"do":"dig","plot":"B1","level":0,"to":"dump"}`,
+    ]
+    expect schedule(cam.client, cam.game, [(1, orders.join(","))]).status() == 200
+    cam.play_weeks(1, 11)
+    ann.play_weeks(1, 11)
+    bob.play_weeks(1, 12)
+    _ = close_class(tia, class)
+    expect leave_as(ann.client, "ann").status() == 204
+    expect leave_as(cam.client, "cam").status() == 204
+
+    seen = bob.client.get(class.path)
+    expect row(seen, "name") == "Ann Bob Cam" and row(seen, "rank") == "1 1 3"
+    expect row(seen, "status") == "withdrawn finished withdrawn"
+    expect row(seen, "profit") == "-1080000 -1080000 -1190000"
+    expect row(seen, "open_plots") == "0 0 1" and row(seen, "restored_plots") == "0 0 1"
+  })
+}
+
+test "a trainee who also trains leaves her figures in one class, and frees the other's games" {
+  with_server(() => {
+    (tia, class, trainees) = full_class(["Ann"])
+    ann = trainees[0]
+    _ = sample_h2(ann.client, ann.game)
+    anns_class = empty_class(ann.client)
+    bob = enroll("bob", anns_class.codes[1])
+    expect close_class(ann.client, anns_class).status() == 200
+    expect leave_as(ann.client, "ann").status() == 204
+
+    seen = tia.get(class.path)
+    expect row(seen, "status") == "withdrawn" and row(seen, "boreholes_drilled") == "1"
+    expect row(seen, "profit") == "-20000"
+
+    expect bob.client.get(anns_class.path).status() == 404
+    expect bob.client.get(bob.game).json_at("class") == "null"
+    expect play(bob.client, bob.game, 1).status() == 200
   })
 }
 
