@@ -6,15 +6,19 @@ import ./ground { Grade, Ground }
 import ./plateau
 import ./score { Score }
 
-// Returns whether the rules let `user_id` make this edit, starting from a State in which Ann has
-// one game.
-fn is_allowed(user_id: Str, make_edit: fn(edit State)) -> Bool {
-  var before = State {}
-  add_game(edit before, "ann", 0)
+// Whether the rules let `user_id` make that edit to `before`.
+fn is_allowed(before: State, user_id: Str, make_edit: fn(edit State)) -> Bool {
   var after = copy before, tx = saved_state.fake_tx(user_id, Moment.epoch())
   make_edit(edit after)
   saved_state.run_rules(before, after, edit tx)
   tx.broken_rule is none
+}
+
+// A State in which Ann has that game, as "0".
+fn ann_has(game: Game = Game(Moment.epoch())) -> State {
+  var state = State {}
+  state.games.put(("ann", "0"), Private("ann", game))
+  state
 }
 
 fn add_game(edit state: State, player: Str, number: Int) {
@@ -22,23 +26,18 @@ fn add_game(edit state: State, player: Str, number: Int) {
 }
 
 test "a player can change only their own games" {
-  expect is_allowed("ann", state => state.games.remove(("ann", "0")))
-  expect not is_allowed("bo", state => state.games.remove(("ann", "0")))
-  expect not is_allowed("bo", state => add_game(edit state, "ann", 1))
+  expect is_allowed(ann_has(), "ann", state => state.games.remove(("ann", "0")))
+  expect not is_allowed(ann_has(), "bo", state => state.games.remove(("ann", "0")))
+  expect not is_allowed(ann_has(), "bo", state => add_game(edit state, "ann", 1))
 }
 
 test "a game belongs to the player who started it" {
   row = Private("ann", Game(Moment.epoch()))
-  expect not is_allowed("bo", state => state.games.insert(("bo", "1"), row))
+  expect not is_allowed(ann_has(), "bo", state => state.games.insert(("bo", "1"), row))
 }
 
 fn may_become(earlier: Game, later: Game) -> Bool {
-  var before = State {}, tx = saved_state.fake_tx("ann", Moment.epoch())
-  before.games.put(("ann", "0"), Private("ann", earlier))
-  var after = copy before
-  after.games.put(("ann", "0"), Private("ann", later))
-  saved_state.run_rules(before, after, edit tx)
-  tx.broken_rule is none
+  is_allowed(ann_has(earlier), "ann", state => state.games.put(("ann", "0"), Private("ann", later)))
 }
 
 // Orders boreholes at those plots, and then plays that many weeks.
@@ -87,8 +86,12 @@ test "a game never moves to another plateau" {
 }
 
 test "a player has at most 100 games" {
-  expect is_allowed("ann", state => for i in 1..100 { add_game(edit state, "ann", i) })
-  expect not is_allowed("ann", state => for i in 1..101 { add_game(edit state, "ann", i) })
+  expect is_allowed(ann_has(), "ann", state => for i in 1..100 { add_game(edit state, "ann", i) })
+  expect not is_allowed(
+    ann_has(),
+    "ann",
+    state => for i in 1..101 { add_game(edit state, "ann", i) },
+  )
 }
 
 test "a removed member's games are deleted, and nobody else's are" {
@@ -119,37 +122,35 @@ fn start_in_class(edit state: State, player: Str) {
 
 fn close(edit state: State) { _ = state.classes.update("c", class => class.close()) }
 
-// Like `is_allowed`, starting from a State in which Tia has the class "c", and Bo has taken its
-// second seat.
-fn is_allowed_in_class(user_id: Str, is_closed: Bool = false, make_edit: fn(edit State)) -> Bool {
-  var before = State {}
-  before.classes.put("c", new_class("tia"))
-  seat(edit before, 1, "bo")
-  start_in_class(edit before, "bo")
-  if is_closed { close(edit before) }
-  var after = copy before, tx = saved_state.fake_tx(user_id, Moment.epoch())
-  make_edit(edit after)
-  saved_state.run_rules(before, after, edit tx)
-  tx.broken_rule is none
+// A State in which Tia has the class "c", and Bo has its second seat and his game.
+fn bo_in_class(is_closed: Bool = false) -> State {
+  var state = State {}
+  state.classes.put("c", new_class("tia"))
+  seat(edit state, 1, "bo")
+  start_in_class(edit state, "bo")
+  if is_closed { close(edit state) }
+  state
 }
 
 test "only its trainer starts, closes or deletes a class" {
   user = each("tia", "ann")
-  expect is_allowed(user, state => state.classes.put("c", new_class("tia"))) == (user == "tia")
-  expect is_allowed_in_class(user, state => state.classes.remove("c")) == (user == "tia")
-  expect is_allowed_in_class(user, close) == (user == "tia")
+  expect is_allowed(ann_has(), user, state => state.classes.put("c", new_class("tia")))
+    == (user == "tia")
+  expect is_allowed(bo_in_class(), user, state => state.classes.remove("c")) == (user == "tia")
+  expect is_allowed(bo_in_class(), user, close) == (user == "tia")
+}
+
+// Puts back the class as it was when it started.
+fn free_seats(edit state: State) {
+  was = the_class(state)
+  trainees = was.seats.map(each => (each.name, each.code))
+  state.classes.put("c", Class("tia", Moment.epoch(), "January", was.plateau, trainees))
 }
 
 test "a class keeps its plateau, and a used code stays used" {
-  expect not is_allowed_in_class("tia", state => {
-    trainees: List<(class.Name, Text)> = [("Ann", "a"), ("Bo", "b"), ("Cy", "c")]
-    state.classes.put(
-      "c",
-      Class("tia", Moment.epoch(), "January", the_class(state).plateau, trainees),
-    )
-  })
+  expect not is_allowed(bo_in_class(), "tia", free_seats)
 
-  expect not is_allowed_in_class("bo", state => {
+  expect not is_allowed(bo_in_class(), "bo", state => {
     state.classes.put("c", new_class("tia"))
     seat(edit state, 1, "bo")
   })
@@ -157,15 +158,15 @@ test "a class keeps its plateau, and a used code stays used" {
 
 test "a seat and a new game on its class's plateau only come together" {
   user = each("ann", "tia")
-  expect is_allowed_in_class(user, state => {
+  expect is_allowed(bo_in_class(), user, state => {
     seat(edit state, 0, "ann")
     start_in_class(edit state, "ann")
   }) == (user == "ann")
 
-  expect not is_allowed_in_class("ann", state => seat(edit state, 0, "ann"))
-  expect not is_allowed_in_class("ann", state => start_in_class(edit state, "ann"))
+  expect not is_allowed(bo_in_class(), "ann", state => seat(edit state, 0, "ann"))
+  expect not is_allowed(bo_in_class(), "ann", state => start_in_class(edit state, "ann"))
   elsewhere = each(none, some(plateau.invent()))
-  expect not is_allowed_in_class("ann", state => {
+  expect not is_allowed(bo_in_class(), "ann", state => {
     seat(edit state, 0, "ann")
     state.games.put(("ann", "ann"), Private("ann", Game(Moment.epoch(), elsewhere)))
   })
@@ -173,25 +174,21 @@ test "a seat and a new game on its class's plateau only come together" {
 
 // Puts back the class as it was before it closed.
 fn reopen(edit state: State) {
-  trainees = the_class(state).seats.map(each => (each.name, each.code))
-  state.classes.put(
-    "c",
-    Class("tia", Moment.epoch(), "January", the_class(state).plateau, trainees),
-  )
+  free_seats(edit state)
   seat(edit state, 1, "bo")
 }
 
 test "a closed class stays closed, and its seats and games stay as they are" {
   is_closed = each(false, true)
-  expect is_allowed_in_class("tia", is_closed, state => reopen(edit state)) != is_closed
-  expect is_allowed_in_class("ann", is_closed, state => {
+  expect is_allowed(bo_in_class(is_closed), "tia", state => reopen(edit state)) != is_closed
+  expect is_allowed(bo_in_class(is_closed), "ann", state => {
     reopen(edit state)
     seat(edit state, 0, "ann")
     start_in_class(edit state, "ann")
     if is_closed { close(edit state) }
   }) != is_closed
 
-  expect is_allowed_in_class("bo", is_closed, state => {
+  expect is_allowed(bo_in_class(is_closed), "bo", state => {
     var drilled_more = Game(Moment.epoch(), the_class(state).plateau)
     _ = drilled_more.order_borehole(Plot { index: 0 })
     state.games.put(("bo", "bo"), Private("bo", drilled_more))
@@ -206,14 +203,14 @@ fn withdraw_bo(edit state: State, kept: Score) {
 
 test "a class's game is only deleted if its seat keeps its true figures" {
   kept = each(none, some(unplayed), some(Score { ..unplayed, boreholes_drilled: 1 }))
-  expect is_allowed_in_class("bo", each(false, true), state => {
+  expect is_allowed(bo_in_class(is_closed: each(false, true)), "bo", state => {
     if kept is some(figures) { withdraw_bo(edit state, figures) }
     state.games.remove(("bo", "bo"))
   }) == (kept == unplayed)
 }
 
 test "a seat that's withdrawn after the closing can't be recorded as leaving before it" {
-  expect not is_allowed_in_class("bo", true, state => {
+  expect not is_allowed(bo_in_class(is_closed: true), "bo", state => {
     reopen(edit state)
     withdraw_bo(edit state, unplayed)
     close(edit state)
@@ -223,22 +220,19 @@ test "a seat that's withdrawn after the closing can't be recorded as leaving bef
 
 test "a seat isn't withdrawn while it has its game" {
   user = each("bo", "tia")
-  expect not is_allowed_in_class(
-    user,
-    each(false, true),
-    state => withdraw_bo(edit state, unplayed),
-  )
+  before = bo_in_class(is_closed: each(false, true))
+  expect not is_allowed(before, user, state => withdraw_bo(edit state, unplayed))
 }
 
 test "a withdrawn seat never gains, changes or loses its figures" {
   choices = [none, some(unplayed), some(Score { ..unplayed, profit: 1 })]
   (kept, rewritten) = (each(choices), each(choices))
-  var before = State {}
-  before.classes.put("c", new_class("tia"))
-  seat(edit before, 1, "bo")
-  var after = copy before, tx = saved_state.fake_tx("bo", Moment.epoch())
+  var before = bo_in_class()
+  before.games.remove(("bo", "bo"))
+  without_figures = the_class(before)
   if kept is some(figures) { withdraw_bo(edit before, figures) }
-  if rewritten is some(figures) { withdraw_bo(edit after, figures) }
-  saved_state.run_rules(before, after, edit tx)
-  expect (tx.broken_rule is none) == (kept == rewritten)
+  expect is_allowed(before, "bo", state => {
+    state.classes.put("c", without_figures)
+    if rewritten is some(figures) { withdraw_bo(edit state, figures) }
+  }) == (kept == rewritten)
 }
