@@ -5,19 +5,15 @@
 // - February is closed. Eve played 11 idle weeks, and had no rank.
 // - March is open. Dee drilled H2 and played a week.
 import exec
-import io
 import json { Json }
-import settings
 import web
+import ./built_server { leave, log_in, start, start_on }
 
 const old_data = embed "before_withdrawals/"
 
 const january = "ec46bfa2c8ea6e38681a0d0a2f83b8b8"
 const february = "339e3bb30a5c5cb9a218348f929f20bf"
 const march = "bdce32ccbc327f25b5a098ba4fb538a8"
-
-data Login is Json { name: Text, password: Text = "a long password" }
-data Joined is Json { token: Text }
 
 data Seat {
   name: Text,
@@ -52,22 +48,6 @@ fn check_rows(trainer: web.Client, class: Str, expected: [Text]) {
   if rows[..] != expected { panic("expected {expected}, but got {rows}") }
 }
 
-fn start() -> exec.Child {
-  program = settings.program("PROGRAM") else panic("PROGRAM isn't set")
-  options = exec.Start { output: :pipe, overrides: exec.any_environment() }
-  :started(server) = exec.start(program, options) else panic("the server didn't start")
-  if Exec.stream(server, :output)?.next() is none { panic("the server didn't start") }
-  server
-}
-
-fn log_in(name: Str) -> web.Client {
-  url = settings.url("URL") else panic("URL isn't set")
-  var api = web.Client { site: web.site(url) }
-  token = api.post_json<Joined>("/login", json.encode(Login { name })).token
-  api.auth = web.bearer_from_secret(copy token, url)
-  api
-}
-
 // `dees_statuses` are those of her seats in January and in March.
 fn check_classes(tia: web.Client, dees_statuses: (Str, Str)) {
   check_rows(tia, january, [
@@ -80,15 +60,11 @@ fn check_classes(tia: web.Client, dees_statuses: (Str, Str)) {
 }
 
 fn main() {
-  io.make_folders("data")
-  for (name, contents) in old_data { io.save("data/{name}", contents) }
-
-  var server = start()
+  var server = start_on(old_data)
   tia = log_in("tia")
   check_classes(tia, ("finished", "playing"))
 
-  leave = web.Request { method: "DELETE", body: :json(`{"password":"a long password"}`) }
-  _ = log_in("dee").request("/me", leave)
+  leave(log_in("dee"))
   check_classes(tia, ("withdrawn", "withdrawn"))
 
   _ = exec.stop(server, :kill, 0s)

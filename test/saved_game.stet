@@ -2,10 +2,8 @@
 // There Ann drilled H2, scheduled two weeks at C6 and played the first. The reports below are the
 // ones that that build gave.
 import exec
-import io
-import json { Json }
-import settings
 import web
+import ./built_server { ensure, log_in, start_on }
 
 const old_data = embed "before_classes/"
 
@@ -13,25 +11,9 @@ const first_report = `{"week":1,"dug":[{"plot":"C6","level":0,"to":"topsoil:C6",
 
 const second_report = `{"week":2,"dug":[{"plot":"C6","level":2,"to":"stockpile:1","tons":10000,"estimated":{"alumina":42.92,"silica":1.42},"actual":{"alumina":52.02,"silica":4.55}}],"outcome":{"earned":-40000,"money":{"sales":0,"fines":0,"drilling":0,"digging":-40000,"hauling":0,"rail":0,"bonds_paid":0,"bonds_returned":0},"sailing":null,"stockpiles":[{"place":"stockpile:1","tons":10000,"grade":{"alumina":52.02,"silica":4.55}},{"place":"stockpile:2","tons":0},{"place":"stockpile:3","tons":0}],"land":{"open_plots":1,"restored_plots":0,"restored_hectares":0.00}}}`
 
-data Joined is Json { token: Text }
-
-fn ensure(holds: Bool, what: Str) {
-  if not holds { panic("expected that {what}") }
-}
-
 fn main() {
-  io.make_folders("data")
-  for (name, contents) in old_data { io.save("data/{name}", contents) }
-
-  program = settings.program("PROGRAM") else panic("PROGRAM isn't set")
-  options = exec.Start { output: :pipe, overrides: exec.any_environment() }
-  :started(server) = exec.start(program, options) else panic("the server didn't start")
-  if Exec.stream(server, :output)?.next() is none { panic("the server didn't start") }
-
-  url = settings.url("URL") else panic("URL isn't set")
-  var api = web.Client { site: web.site(url) }
-  token = api.post_json<Joined>("/login", `{"name":"ann","password":"a long password"}`).token
-  api.auth = web.bearer_from_secret(copy token, url)
+  server = start_on(old_data)
+  api = log_in("ann")
 
   game = "0664a1c943e8580558df52c74ba6059a"
   summary = api.request("/games/{game}", web.Request {})

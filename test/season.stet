@@ -1,16 +1,12 @@
 // Plays the built server: one season that's won outright, and a season and a class that are as
 // large as the limits allow. A trainee with as many seats as they allow also leaves. All have to be
 // there after a kill.
-//
-// This starts in an empty folder, with the program's path in PROGRAM and its address in URL.
 import exec
 import json { Json }
-import settings
 import unix
 import web
+import ./built_server { ensure, join, leave, start }
 
-data Login is Json { name: Text, password: Text }
-data Joined is Json { token: Text }
 data Borehole is Json { plot: Text }
 
 data Dig { plot: Text, level: Int, to: Text }
@@ -61,18 +57,6 @@ const solution: List<(Text, Int)> = [
   ("H8", 2),
   ("I8", 2),
 ]
-
-fn ensure(holds: Bool, what: Str) {
-  if not holds { panic("expected that {what}") }
-}
-
-fn start() -> exec.Child {
-  program = settings.program("PROGRAM") else panic("PROGRAM isn't set")
-  options = exec.Start { output: :pipe, overrides: exec.any_environment() }
-  :started(server) = exec.start(program, options) else panic("the server didn't start")
-  if Exec.stream(server, :output)?.next() is none { panic("the server didn't start") }
-  server
-}
 
 // Returns its id.
 fn new_game(api: web.Client) -> Text { api.post_json<Game>("/games", `{}`).id }
@@ -212,15 +196,6 @@ fn check_filled(api: web.Client, game: Str) {
   )
 }
 
-fn join(name: Str) -> web.Client {
-  url = settings.url("URL") else panic("URL isn't set")
-  var api = web.Client { site: web.site(url) }
-  login = Login { name, password: "a long password" }
-  token = api.post_json<Joined>("/join", json.encode(login)).token
-  api.auth = web.bearer_from_secret(copy token, url)
-  api
-}
-
 // Starts 20 classes, with 40 of the longest names.
 fn start_classes(trainer: web.Client) -> List<Class> {
   trainees = List.filled_by(40, at => "⛏".repeat(38) + at.zero_pad(2))
@@ -258,8 +233,7 @@ fn leave_every_class() -> List<web.Client> {
     for class in start_classes(trainer) { fill_a_seat(leaver, class.seats[0]) }
   }
 
-  body = `{"password":"a long password"}`
-  _ = leaver.request("/me", web.Request { method: "DELETE", body: :json(body) })
+  leave(leaver)
   trainers
 }
 
