@@ -1,5 +1,8 @@
 // Who may do what: a player may do anything with their own games, and a trainer may read those in
 // their classes. Handlers look inside rows only through these functions.
+//
+// A route that reads a game calls `game_to_read`, which also finds a trainee's. One that writes
+// uses only the functions that end in `own_game`, which never find anyone else's.
 
 import error
 import server/http { Request, Response, SignedIn }
@@ -36,15 +39,15 @@ pub fn Viewer.player(self) -> Str { @reader.owner }
 // The key of one of the viewer's games.
 pub fn Viewer.key(self, id: Str) -> (Text, Text) { (@player(), id) }
 
-// Returns none if the game is someone else's.
-pub fn read_game(viewer: Viewer, stored: Private<Game>) -> Game? {
+// Looks inside a row. Returns none if the game is someone else's.
+pub fn open_own_game(viewer: Viewer, stored: Private<Game>) -> Game? {
   claim if result is not none { stored.owner == viewer.reader.owner }
 
   stored.read(viewer.reader)
 }
 
 // Someone else's game gets 404, as if it didn't exist.
-pub fn game(state: State, viewer: Viewer, id: Str) -> Game {
+pub fn own_game(state: State, viewer: Viewer, id: Str) -> Game {
   claim if state.games.row((viewer.reader.owner, id))?.read(viewer.reader) is some(saved) {
     succeeds and identical(result, saved)
   } else {
@@ -52,14 +55,14 @@ pub fn game(state: State, viewer: Viewer, id: Str) -> Game {
   }
 
   stored = error.found(state.games.get(viewer.key(id)))
-  error.found(read_game(viewer, stored))
+  error.found(open_own_game(viewer, stored))
 }
 
-pub fn add(edit state: State, viewer: Viewer, id: Str, take started: Game) {
+pub fn add_own_game(edit state: State, viewer: Viewer, id: Str, take started: Game) {
   state.games.insert(viewer.key(id), Private(viewer.player(), started))
 }
 
-fn save(edit state: State, viewer: Viewer, id: Str, take played: Game) {
+fn save_own_game(edit state: State, viewer: Viewer, id: Str, take played: Game) {
   state.games.put(viewer.key(id), Private(viewer.player(), played))
 }
 
@@ -115,11 +118,12 @@ pub fn trainees_game(state: State, viewer: Viewer, id: Str) -> Game? {
 
   found = try state.class_of(id)
   if found.trainer != viewer.player() { return none }
-  seated_game(state, try found.seats.first_where(seat => seat.taker?.game == id))
+  unchecked_takers_game(state, try found.seats.first_where(seat => seat.taker?.game == id))
 }
 
-// Returns none if the seat is empty, or its taker's account is gone. This doesn't ask who wants it.
-fn seated_game(state: State, seat: Seat) -> Game? {
+// Returns none if the seat is empty, or its taker's account is gone. This doesn't ask who wants the
+// game, so it has to stay private.
+fn unchecked_takers_game(state: State, seat: Seat) -> Game? {
   claim if result is some(shown) {
     seat.taker is some(taker) and is_saved_as(state, taker, shown)
   }
@@ -129,7 +133,7 @@ fn seated_game(state: State, seat: Seat) -> Game? {
   stored.read(private_rows.read_as(taker.player))
 }
 
-fn visible_game(state: State, viewer: Viewer, id: Str) -> Game {
+fn own_or_trainees_game(state: State, viewer: Viewer, id: Str) -> Game {
   spec own = state.games.row((viewer.reader.owner, id))?.read(viewer.reader)
   claim if trainees_game(state, viewer, id) is some(followed) {
     succeeds and identical(result, followed)
@@ -139,23 +143,23 @@ fn visible_game(state: State, viewer: Viewer, id: Str) -> Game {
     fails
   }
 
-  trainees_game(state, viewer, id) else game(state, viewer, id)
+  trainees_game(state, viewer, id) else own_game(state, viewer, id)
 }
 
-// This is only for reading, since it also finds the games of the caller's trainees.
-pub fn find_game(caller: SignedIn<Text>, id: Str) -> Game {
+// The caller's own game, or one of their trainees'. So it's never safe for a write.
+pub fn game_to_read(caller: SignedIn<Text>, id: Str) -> Game {
   claim if succeeds {
-    any visible_game(_, viewer, asked) returned found {
+    any own_or_trainees_game(_, viewer, asked) returned found {
       viewer.reader.owner == caller.id and asked == id and identical(result, found)
     }
   }
 
-  visible_game(database.state(), viewer_for(caller), id)
+  own_or_trainees_game(database.state(), viewer_for(caller), id)
 }
 
 // Edits one of the caller's games in a single change. If the game refuses, or its class is closed,
 // nothing is saved and the caller gets 409, or 404 for a borehole that isn't there.
-pub fn change_game(
+pub fn change_own_game(
   caller: SignedIn<Text>,
   request: Request,
   id: Str,
@@ -163,7 +167,7 @@ pub fn change_game(
 ) -> Response {
   database.write(request, caller, (state, tx) => {
     viewer = writer_for(tx)
-    var played = game(state, viewer, id)
+    var played = own_game(state, viewer, id)
     if state.is_in_closed_class(id) { fail Refusal.class_closed.conflict() }
     spec found = played
     response = change(edit played) catch failure {
@@ -179,7 +183,7 @@ pub fn change_game(
 
     // This is the step that the rule on a game's past needs, in state.stet.
     prove played.continues(found)
-    save(edit state, viewer, id, played)
+    save_own_game(edit state, viewer, id, played)
     response
   })
 }
@@ -206,7 +210,7 @@ pub fn class_standings(state: State, viewer: Viewer, id: Str) -> List<Standing> 
   }
 
   found = class(state, viewer, id)
-  scores = found.seats.map(seat => seated_game(state, seat).map(score_of))
+  scores = found.seats.map(seat => unchecked_takers_game(state, seat).map(score_of))
   standings.shown_to(viewer.player(), found, scores)
 }
 
@@ -230,7 +234,7 @@ pub fn take_seat(edit state: State, viewer: Viewer, code: Str, id: Str, now: Mom
   }
 
   started = Game(now, joined.plateau)
-  add(edit state, viewer, id, started)
+  add_own_game(edit state, viewer, id, started)
   state.classes.put(class_id, joined)
 
   // These are the steps that the rule on a seat's game needs, in state.stet.
@@ -269,7 +273,7 @@ fn withdraw_seat(state: State, viewer: Viewer, edit joined: Class) {
   at = joined.seats.find_where(seat => seat.is_taken_by(viewer.player())) else return
   taker = joined.seats[at].taker else return
   stored = state.games.get(viewer.key(taker.game)) else return
-  played = read_game(viewer, stored) else panic("a game is saved under its own player")
+  played = open_own_game(viewer, stored) else panic("a game is saved under its own player")
   joined.withdraw(at, score_of(played))
 }
 

@@ -32,7 +32,7 @@ fn borehole_view(hole: Borehole) -> BoreholeView {
 data NewBorehole is Json { plot: Plot }
 
 fn order_borehole(caller: SignedIn<Text>, request: Request, id: Str, new: NewBorehole) -> Response {
-  access.change_game(caller, request, id, game => {
+  access.change_own_game(caller, request, id, game => {
     Created(borehole_view(game.order_borehole(new.plot))).respond()
   })
 }
@@ -44,11 +44,11 @@ fn boreholes_of(drilled: Survey) -> Boreholes {
 }
 
 fn list_boreholes(caller: SignedIn<Text>, id: Str) -> Boreholes {
-  boreholes_of(access.find_game(caller, id).survey)
+  boreholes_of(access.game_to_read(caller, id).survey)
 }
 
 fn cancel_borehole(caller: SignedIn<Text>, request: Request, id: Str, plot: Plot) -> Response {
-  access.change_game(caller, request, id, game => {
+  access.change_own_game(caller, request, id, game => {
     claim if succeeds {
       every hole in game.survey.boreholes { hole.plot != plot }
     }
@@ -68,11 +68,11 @@ data Estimates is Json { samples: Int, plots: List<PlotEstimate> }
 
 fn list_estimates(caller: SignedIn<Text>, id: Str) -> Estimates {
   claim if succeeds {
-    last access.find_game(caller, id) returned game
+    last access.game_to_read(caller, id) returned game
       and result == estimates_from(game.survey.samples())
   }
 
-  estimates_from(access.find_game(caller, id).survey.samples())
+  estimates_from(access.game_to_read(caller, id).survey.samples())
 }
 
 fn estimates_from(samples: [Sample]) -> Estimates {
@@ -96,8 +96,8 @@ fn estimates_from(samples: [Sample]) -> Estimates {
 
 fn show_map(caller: SignedIn<Text>, id: Str) -> Response {
   claim before map.draw(drawn) {
-    last access.find_game(caller, id) returned game and identical(drawn, game)
+    last access.game_to_read(caller, id) returned game and identical(drawn, game)
   }
 
-  http.text(200, map.draw(access.find_game(caller, id)))
+  http.text(200, map.draw(access.game_to_read(caller, id)))
 }

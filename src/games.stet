@@ -45,7 +45,7 @@ fn summary(id: Str, take class: Text?, game: Game) -> Summary {
 fn start(caller: SignedIn<Text>, request: Request) -> Response {
   database.write(request, caller, (state, tx) => {
     (id, game) = (tx.new_id(), Game(tx.now))
-    access.add(edit state, access.writer_for(tx), id, game)
+    access.add_own_game(edit state, access.writer_for(tx), id, game)
     Created(summary(id, none, game)).respond()
   })
 }
@@ -68,7 +68,7 @@ fn list(caller: SignedIn<Text>, request: Request) -> Summaries {
     ids = state.games.all().under(viewer.player()).keys()
     Summaries {
       games: ids.map(
-        ((_, id)) => summary(id, state.class_id_of(id), access.game(state, viewer, id))
+        ((_, id)) => summary(id, state.class_id_of(id), access.own_game(state, viewer, id))
       ),
     }
   })
@@ -76,16 +76,16 @@ fn list(caller: SignedIn<Text>, request: Request) -> Summaries {
 
 fn show(caller: SignedIn<Text>, id: Str) -> Summary {
   claim if succeeds {
-    last access.find_game(caller, id) returned game and result == summary(id, result.class, game)
+    last access.game_to_read(caller, id) returned game and result == summary(id, result.class, game)
   }
 
-  summary(id, database.state().class_id_of(id), access.find_game(caller, id))
+  summary(id, database.state().class_id_of(id), access.game_to_read(caller, id))
 }
 
 fn delete(caller: SignedIn<Text>, request: Request, id: Str) -> Response {
   database.write(request, caller, (state, tx) => {
     viewer = access.writer_for(tx)
-    _ = access.game(state, viewer, id)  // This fails unless the viewer has such a game.
+    _ = access.own_game(state, viewer, id)  // This fails unless the viewer has such a game.
     if state.class_of(id) is not none { fail Refusal.in_a_class.conflict() }
     state.games.remove(viewer.key(id))
     http.empty(204)

@@ -44,10 +44,10 @@ fn schedule_of(game: Game) -> Schedule {
 
 fn show_schedule(caller: SignedIn<Text>, id: Str) -> Schedule {
   claim if succeeds {
-    last access.find_game(caller, id) returned game and result == schedule_of(game)
+    last access.game_to_read(caller, id) returned game and result == schedule_of(game)
   }
 
-  schedule_of(access.find_game(caller, id))
+  schedule_of(access.game_to_read(caller, id))
 }
 
 type NewPlans = List<Plan>
@@ -61,7 +61,7 @@ fn change_schedule(
   id: Str,
   change: ScheduleChange,
 ) -> Response {
-  access.change_game(caller, request, id, game => {
+  access.change_own_game(caller, request, id, game => {
     claim if succeeds { identical(result, http.json_of(200, schedule_of(game))) }
 
     game.reschedule(change.weeks)

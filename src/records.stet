@@ -26,11 +26,11 @@ data MineView is Json { plots: List<PlotView>, places: List<Holding> }
 // This leaves out the plots that are untouched, and the places that are empty.
 fn show_mine(caller: SignedIn<Text>, id: Str) -> MineView {
   claim if succeeds {
-    last access.find_game(caller, id) returned game
+    last access.game_to_read(caller, id) returned game
       and every shown in result.plots { shown.is_restored == game.mine.is_restored(shown.plot) }
   }
 
-  mine = access.find_game(caller, id).mine
+  mine = access.game_to_read(caller, id).mine
   plots = grid.all_plots().filter(plot => mine.depth(plot) > 0).map(plot => {
     PlotView {
       plot,
@@ -49,7 +49,7 @@ data MoveView { week: Int, from: Place, to: Place, tons: Int, grade: Grade? }
 data Ledger is Json { moves: List<MoveView> }
 
 fn show_ledger(caller: SignedIn<Text>, id: Str) -> Ledger {
-  moves = access.find_game(caller, id).mine.stock.ledger.map(move => {
+  moves = access.game_to_read(caller, id).mine.stock.ledger.map(move => {
     MoveView {
       week: move.week,
       from: move.from,

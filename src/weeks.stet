@@ -49,7 +49,7 @@ fn report_view(week: Week, report: Report) -> ReportView {
 }
 
 fn play(caller: SignedIn<Text>, request: Request, id: Str, week: Week) -> Response {
-  access.change_game(caller, request, id, game => {
+  access.change_own_game(caller, request, id, game => {
     claim if succeeds {
       identical(result, http.json_of(200, report_view(week, game.reports[week - 1])))
     }
@@ -61,10 +61,10 @@ fn play(caller: SignedIn<Text>, request: Request, id: Str, week: Week) -> Respon
 
 fn show_report(caller: SignedIn<Text>, id: Str, week: Week) -> ReportView {
   claim if succeeds {
-    last access.find_game(caller, id) returned game
+    last access.game_to_read(caller, id) returned game
       and game.reports.get(week - 1) is some(report)
       and result == report_view(week, report)
   }
 
-  report_view(week, error.found(access.find_game(caller, id).reports.get(week - 1)))
+  report_view(week, error.found(access.game_to_read(caller, id).reports.get(week - 1)))
 }
