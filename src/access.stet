@@ -11,12 +11,10 @@ import server/saved_state { Tx }
 import ./class { Class, Seat, Taker, Withdrawal }
 import ./game { Game }
 import ./plateau { Plateau }
-import ./refusal { Refusal }
+import ./refusal { BadOrder, NoBorehole, Refusal }
 import ./score { score_of }
 import ./standings { Standing }
 import ./state { database, State }
-import ./survey { NoBorehole }
-import ./work { BadOrder }
 
 // Who is asking. The field is private, so that handlers can't read a row themselves.
 pub check Viewer { reader: Reader }
@@ -158,7 +156,7 @@ pub fn game_to_read(caller: SignedIn<Text>, id: Str) -> Game {
 }
 
 // Edits one of the caller's games in a single change. If the game refuses, or its class is closed,
-// nothing is saved and the caller gets 409, or 404 for a borehole that isn't there.
+// nothing is saved.
 pub fn change_own_game(
   caller: SignedIn<Text>,
   request: Request,
@@ -170,16 +168,7 @@ pub fn change_own_game(
     var played = own_game(state, viewer, id)
     if state.is_in_closed_class(id) { fail Refusal.class_closed.conflict() }
     spec found = played
-    response = change(edit played) catch failure {
-      fail match failure {
-        Refusal(refusal) => refusal.conflict()
-        BadOrder(bad) => error.conflict(
-          "week {bad.week}, order {bad.number}: {bad.refusal.reason}",
-          code: "{bad.refusal}",
-        )
-        NoBorehole(_) => error.not_found()
-      }
-    }
+    response = refusal.as_error(() => change(edit played))
 
     // This is the step that the rule on a game's past needs, in state.stet.
     prove played.continues(found)

@@ -6,7 +6,8 @@ import ./ground { Hundredths }
 import ./material { Material }
 import ./outcome { Land }
 import ./plateau { real_ground }
-import ./work { BadOrder, Dig, Haul, Order, Replant }
+import ./refusal { BadOrder }
+import ./work { Dig, Haul, Order, Replant }
 
 // Alumina and silica are in tons times hundredths of a percent.
 data Load { tons: Int = 0, alumina: Int = 0, silica: Int = 0 }

@@ -1,5 +1,6 @@
-// The ways in which the game's rules refuse what a player asks for.
+// The ways in which the game's rules refuse what a player asks for, and the error that each gets.
 import error
+import ./calendar { Week }
 
 pub table Refusal    | reason: Literal {
   already_drilled    | "that plot already has a borehole"
@@ -27,3 +28,23 @@ pub table Refusal    | reason: Literal {
 }
 
 pub fn Refusal.conflict(self) -> error.Error { error.conflict("{@reason}", code: "{self}") }
+
+// A week's orders are numbered from 1.
+pub data BadOrder { week: Week, number: Int, refusal: Refusal }
+
+pub data NoBorehole {}
+
+// Makes a change to a game. If it's refused, this fails with 409, or with 404 for a borehole that
+// isn't there.
+pub fn as_error<T>(change: fn() -> T fails Refusal | BadOrder | NoBorehole) -> T {
+  change() catch failure {
+    fail match failure {
+      Refusal(refusal) => refusal.conflict()
+      BadOrder(bad) => error.conflict(
+        "week {bad.week}, order {bad.number}: {bad.refusal.reason}",
+        code: "{bad.refusal}",
+      )
+      NoBorehole(_) => error.not_found()
+    }
+  }
+}

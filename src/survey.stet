@@ -5,7 +5,7 @@ import ./calendar { Day, days_per_week, season_days }
 import ./estimate { Sample }
 import ./grid { Plot }
 import ./ground { Core, Ground }
-import ./refusal { Refusal }
+import ./refusal { NoBorehole, Refusal }
 
 // The rig drills one hole a day, and the laboratory then takes this long.
 pub const lab_days = 3
@@ -48,8 +48,6 @@ pub fn Survey.order(edit self, plot: Plot) -> Borehole {
   @boreholes.push(ordered)
   ordered
 }
-
-pub data NoBorehole {}
 
 pub spec fn Survey.can_cancel(self, plot: Plot) -> Bool {
   any hole in @boreholes { hole.plot == plot and hole.drilled_on > @days_passed }

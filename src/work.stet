@@ -6,7 +6,7 @@ import ./ground { Ground, topsoil_grade }
 import ./mine { Mine }
 import ./place { Place }
 import ./playable { can_work, is_allowed, trips_for, trips_made }
-import ./refusal { Refusal }
+import ./refusal { BadOrder, Refusal }
 import ./stock { Move }
 
 pub const truck_tons_per_week = 65_000
@@ -22,9 +22,6 @@ pub type Order = dig(Dig) | haul(Haul) | replant(Replant)
 pub Order is Json { tag = :member("do") }
 
 pub type Orders = List<Order> where it.size <= max_orders_per_week, "must have at most 100 orders"
-
-// A week's orders are numbered from 1.
-pub data BadOrder { week: Week, number: Int, refusal: Refusal }
 
 pub fn Dig.block(self) -> Block { Block { plot: @plot, level: @level } }
 
