@@ -6,6 +6,7 @@ import ./access
 import ./game { Game }
 import ./outcome
 import ./refusal { Refusal }
+import ./seats
 import ./state { database }
 import ./views { LandView }
 
@@ -55,7 +56,7 @@ data SeatCode is Json { code: Text }
 fn take_seat(caller: SignedIn<Text>, request: Request, sent: SeatCode) -> Response {
   database.write(request, caller, (state, tx) => {
     id = tx.new_id()
-    game = access.take_seat(edit state, access.writer_for(tx), sent.code, id, tx.now)
+    game = seats.take_by_code(edit state, access.writer_for(tx), sent.code, id, tx.now)
     Created(summary(id, state.class_id_of(id), game)).respond()
   })
 }

@@ -5,6 +5,7 @@ import server/store
 import ./access
 import ./class { Class }
 import ./game { Game }
+import ./seats
 
 const max_games = 100
 const max_classes = 20
@@ -79,13 +80,13 @@ pub fn State.remove_member(edit self, edit tx: Tx, _member_id: Str) {
   claim every id: Text {
     if @classes.row(id) is some(now) {
       (old self).classes.row(id) is some(was)
-        and access.is_withdrawn(old self, access.writer_for(tx), was, now)
+        and seats.is_withdrawn(old self, access.writer_for(tx), was, now)
     }
   }
 
   State { games: _, classes: _ } = self  // A new table won't compile until it's listed here.
   for id in @classes.all_with_key(it => it.trainer, tx.user_id).keys() { @classes.remove(id) }
-  access.withdraw_seats(edit self, access.writer_for(tx))
+  seats.withdraw_all(edit self, access.writer_for(tx))
   _ = @games.remove_range(:under(tx.user_id))
 }
 
