@@ -8,9 +8,8 @@ import error
 import server/http { Request, Response, SignedIn }
 import server/private_rows { Private, Reader }
 import server/saved_state { Tx }
-import ./class { Class, Seat, Taker, Withdrawal }
+import ./class { Class, Seat, Taker }
 import ./game { Game }
-import ./plateau { Plateau }
 import ./refusal { BadOrder, NoBorehole, Refusal }
 import ./score { score_of }
 import ./standings { Standing }
@@ -63,38 +62,6 @@ pub fn add_own_game(edit state: State, viewer: Viewer, id: Str, take started: Ga
 
 fn save_own_game(edit state: State, viewer: Viewer, id: Str, take played: Game) {
   state.games.put(viewer.key(id), Private(viewer.player(), played))
-}
-
-// Whether a change to one of the viewer's games left its past alone.
-pub fn keeps_history(viewer: Viewer, before: Private<Game>, after: Private<Game>) -> Bool {
-  before.read(viewer.reader) is some(earlier)
-    and after.read(viewer.reader) is some(later)
-    and later.continues(earlier)
-}
-
-// Whether the viewer has such a game, on that plateau. None stands for the practice plateau.
-pub fn is_on_plateau(state: State, viewer: Viewer, id: Str, expected: Plateau?) -> Bool {
-  state.games.get(viewer.key(id)) is some(stored)
-    and stored.read(viewer.reader) is some(saved)
-    and saved.plateau == expected
-}
-
-// Whether the viewer's seat in that class has kept the figures of that game, and says truly whether
-// the class had closed.
-pub fn keeps_figures(viewer: Viewer, stored: Private<Game>, id: Str, joined: Class) -> Bool {
-  joined.seats.all(seat => {
-    if seat.is_taken_by(viewer.player()) and seat.taker?.game == id {
-      stored.read(viewer.reader) is some(played)
-        and seat.withdrawal
-          == Withdrawal { score: score_of(played), is_after_closing: joined.is_closed }
-    } else {
-      true
-    }
-  })
-}
-
-pub spec fn is_playable(stored: Private<Game>) -> Bool {
-  if stored.read(private_rows.read_as(stored.owner)) is some(saved) { saved.is_playable() }
 }
 
 spec fn is_saved_as(state: State, taker: Taker, shown: Game) -> Bool {
@@ -171,7 +138,7 @@ pub fn change_own_game(
     spec found = played
     response = refusal.as_error(() => change(edit played))
 
-    // This is the step that the rule on a game's past needs, in state.stet.
+    // This is the step that the rule on a game's past needs, in game_rules.stet.
     prove played.continues(found)
     save_own_game(edit state, viewer, id, played)
     response

@@ -4,6 +4,7 @@ import error
 import ./access { Viewer, open_own_game }
 import ./class { Class, Seat, Taker, Withdrawal }
 import ./game { Game }
+import ./game_rules
 import ./score { score_of }
 import ./state { State }
 
@@ -24,10 +25,10 @@ pub fn take_by_code(edit state: State, viewer: Viewer, code: Str, id: Str, now: 
   access.add_own_game(edit state, viewer, id, started)
   state.classes.put(class_id, joined)
 
-  // These are the steps that the rule on a seat's game needs, in state.stet.
+  // These are the steps that the rule on a seat's game needs, in class_rules.stet.
   prove (old state).classes.row(class_id) is some(was) and identical(was, unjoined)
   prove not (old state).games.has(viewer.key(id))  // The game is new.
-  prove access.is_on_plateau(state, viewer, id, unjoined.plateau)
+  prove game_rules.is_on_plateau(state, viewer, id, unjoined.plateau)
   started
 }
 

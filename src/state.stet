@@ -4,11 +4,10 @@ import server/saved_state { Tx }
 import server/store
 import ./access
 import ./class { Class }
+import ./class_rules
 import ./game { Game }
+import ./game_rules
 import ./seats
-
-const max_games = 100
-const max_classes = 20
 
 // A class's members are its trainer, and the players who've taken its seats.
 pub data ClassIndexes {
@@ -61,14 +60,6 @@ pub fn State.class_id_of(self, game_id: Str) -> Text? {
   @classes.all_with_key(it => it.game, game_id).keys().first()
 }
 
-spec fn State.is_valid(self) -> Bool {
-  every key: (Text, Text) {
-    if @games.row(key) is some(row) { access.is_playable(row) }
-  }
-}
-
-pub proof fn new_state_is_valid() { claim State {}.is_valid() }
-
 pub const database = saved_state.Database<State>.new()
 
 // Deletes a removed member's games and the classes that they train, and withdraws their seats. It
@@ -94,126 +85,88 @@ pub State is saved_state.Stored {
   keeps_members = true
 
   // This runs after every change, whichever route made it. If a rule is broken, nothing is saved.
+  // A `proved require` also has its rule proved of every route, which only works from this body.
   fn rules(before: State, after: State, edit tx: Tx) {
-    State { games, classes } = after  // A new table won't compile until it's listed here.
+    State { games: _, classes: _ } = after  // A new table won't compile until it's listed here.
+    writer = access.writer_for(tx)
 
-    only_own_games = games.all_changes(before.games, ((player, _), _, _) => player == tx.user_id)
-    kept_only_own_games = tx.keeps_rule("a player can change only their own games", only_own_games)
-    proved require kept_only_own_games
-
-    true_owner = games.all_new_values(before.games, row => row.owner, id => id == tx.user_id)
-    kept_true_owner = tx.keeps_rule("a game belongs to the player who started it", true_owner)
-    proved require kept_true_owner
-
-    viewer = access.writer_for(tx)
-    past_is_fixed = games.all_changes(
-      before.games,
-      (_, old_row, new_row) => match (old_row, new_row) {
-        (some(earlier), some(later)) => access.keeps_history(viewer, earlier, later)
-        else => true
-      },
+    // Games
+    own_games = tx.keeps_rule(
+      "a player can change only their own games",
+      game_rules.are_own(before, after, writer),
     )
-    kept_past = tx.keeps_rule("a game's past never changes", past_is_fixed)
-    proved require kept_past
+    proved require own_games
 
-    tx.guard_rule(
-      "a player has at most 100 games",
-      games.count_under(tx.user_id) <= max_games,
-      message: "You have too many games. Delete one first.",
+    true_owner = tx.keeps_rule(
+      "a game belongs to the player who started it",
+      game_rules.have_true_owner(before, after, writer),
     )
+    proved require true_owner
 
-    by_trainer = classes.all_changes(before.classes, (_, earlier, later) => match (earlier, later) {
-      (some(class), none) | (none, some(class)) => class.trainer == tx.user_id
-      (some(was), some(class)) => class.is_closed == was.is_closed or was.trainer == tx.user_id
-      (none, none) => true
-    })
-
-    kept_by_trainer =
-      tx.keeps_rule("only its trainer starts, closes or deletes a class", by_trainer)
-    proved require kept_by_trainer
-
-    codes_stay_used = classes.all_changes(
-      before.classes,
-      (_, old_row, new_row) => match (old_row, new_row) {
-        (some(earlier), some(later)) => later.continues(earlier)
-        else => true
-      },
+    games_past = tx.keeps_rule(
+      "a game's past never changes",
+      game_rules.keep_their_past(before, after, writer),
     )
-    kept_codes =
-      tx.keeps_rule("a class keeps its plateau, its used codes and its closing", codes_stay_used)
-    proved require kept_codes
+    proved require games_past
 
-    play_has_ended = games.all_changes(before.games, ((_, id), earlier, later) => {
-      earlier is none or later is none or not before.is_in_closed_class(id)
-    })
+    play_ended = tx.keeps_rule(
+      "a closed class's games don't change",
+      game_rules.stop_at_closing(before, after),
+    )
+    proved require play_ended
 
-    kept_ended = tx.keeps_rule("a closed class's games don't change", play_has_ended)
-    proved require kept_ended
-
-    seats_start_games = classes.all_changes(before.classes, (_, earlier, later) => {
-      class = later else return true
-      every at, seat in class.seats {
-        if seat.taker is some(taker) and earlier?.seats.get(at)?.taker is none {
-          taker.player == tx.user_id
-            and not before.games.has(viewer.key(taker.game))
-            and access.is_on_plateau(after, viewer, taker.game, class.plateau)
-        } else {
-          true
-        }
-      }
-    })
-
-    kept_seats =
-      tx.keeps_rule("a seat's taker gets a new game on its class's plateau", seats_start_games)
-    proved require kept_seats
-
-    figures_are_kept = games.all_changes(before.games, ((_, id), earlier, later) => {
-      if later is not none { return true }
-      deleted = earlier else return true
-      class = after.class_of(id) else return true
-      access.keeps_figures(viewer, deleted, id, class)
-    })
-
-    kept_figures = tx.keeps_rule("a deleted game leaves its figures on its seat", figures_are_kept)
-    proved require kept_figures
-
-    games_go_with_seats = classes.all_changes(before.classes, (_, earlier, later) => {
-      class = later else return true
-      every at, seat in class.seats {
-        if seat.withdrawal is not none and earlier?.seats.get(at)?.withdrawal is none {
-          seat.taker is some(taker)
-            and taker.player == tx.user_id
-            and before.games.has(viewer.key(taker.game))
-            and not games.has(viewer.key(taker.game))
-        } else {
-          true
-        }
-      }
-    })
-
-    kept_withdrawals =
-      tx.keeps_rule("a seat is only withdrawn as its game is deleted", games_go_with_seats)
-    proved require kept_withdrawals
+    figures_left = tx.keeps_rule(
+      "a deleted game leaves its figures on its seat",
+      game_rules.leave_their_figures(before, after, writer),
+    )
+    proved require figures_left
 
     tx.guard_rule(
       "a class's plateau is only played from one of its seats",
-      games.all_changes(before.games, ((_, id), earlier, later) => {
-        earlier is not none
-          or later is none
-          or access.is_on_plateau(after, viewer, id, none)
-          or after.class_of(id) is not none
-      }),
+      game_rules.start_from_a_seat(before, after, writer),
     )
 
     tx.guard_rule(
+      "a player has at most 100 games",
+      game_rules.are_within_limit(after, writer),
+      message: "You have too many games. Delete one first.",
+    )
+
+    // Classes
+    by_trainer = tx.keeps_rule(
+      "only its trainer starts, closes or deletes a class",
+      class_rules.are_run_by_trainer(before, after, writer),
+    )
+    proved require by_trainer
+
+    classes_past = tx.keeps_rule(
+      "a class keeps its trainer, plateau, codes, takers, closing and withdrawn seats' figures",
+      class_rules.keep_their_past(before, after),
+    )
+    proved require classes_past
+
+    games_started = tx.keeps_rule(
+      "a seat's taker gets a new game on its class's plateau",
+      class_rules.seats_start_games(before, after, writer),
+    )
+    proved require games_started
+
+    games_ended = tx.keeps_rule(
+      "a seat is only withdrawn as its game is deleted",
+      class_rules.withdrawals_end_games(before, after, writer),
+    )
+    proved require games_ended
+
+    tx.guard_rule(
       "a trainer has at most 20 classes",
-      classes.count_by(it => it.trainer, tx.user_id) <= max_classes,
+      class_rules.are_within_limit(after, writer),
       message: "You have too many classes. Delete one first.",
     )
 
-    // Every saved schedule can be played.
+    // Every saved schedule can be played. This is proved, and never run. Keep it last, or the rules
+    // on seats can't be proved.
     if not tx.skips_proof {
-      proved require if before.is_valid() { after.is_valid() }
+      proved require if game_rules.are_playable(before) { game_rules.are_playable(after) }
     }
   }
 }
