@@ -56,7 +56,7 @@ fn keeps_figures(class: Class, writer: Viewer, id: Str, deleted: Private<Game>) 
 
 pub fn start_from_a_seat(before: State, after: State, writer: Viewer) -> Bool {
   after.games.all_changes(before.games, ((_, id), old_row, new_row) => match (old_row, new_row) {
-    (none, some(_)) => is_on_plateau(after, writer, id, none) or after.class_of(id) is not none
+    (none, some(_)) => is_on_plateau(after, writer, id, none) or after.class_id_of(id) is not none
     else => true
   })
 }

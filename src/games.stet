@@ -87,7 +87,7 @@ fn delete(caller: SignedIn<Text>, request: Request, id: Str) -> Response {
   database.write(request, caller, (state, tx) => {
     viewer = access.writer_for(tx)
     _ = access.own_game(state, viewer, id)  // This fails unless the viewer has such a game.
-    if state.class_of(id) is not none { fail Refusal.in_a_class.conflict() }
+    if state.class_id_of(id) is not none { fail Refusal.in_a_class.conflict() }
     state.games.remove(viewer.key(id))
     http.empty(204)
   })

@@ -48,16 +48,15 @@ pub type State {
 pub State is store.Tables
 
 // A game doesn't name its class, so deleting a class frees its games without changing them.
-pub fn State.class_of(self, game_id: Str) -> Class? {
-  (try @classes.find(it => it.game, game_id)).1
+// Unlike the index's `find`, this doesn't copy the class.
+pub fn State.class_id_of(self, game_id: Str) -> Text? {
+  @classes.all_with_key(it => it.game, game_id).keys().first()
 }
+
+pub fn State.class_of(self, game_id: Str) -> Class? { @classes.get(try @class_id_of(game_id)) }
 
 pub fn State.is_in_closed_class(self, game_id: Str) -> Bool {
   @class_of(game_id)?.is_closed == true
-}
-
-pub fn State.class_id_of(self, game_id: Str) -> Text? {
-  @classes.all_with_key(it => it.game, game_id).keys().first()
 }
 
 pub const database = saved_state.Database<State>.new()
