@@ -9,9 +9,9 @@ import server/http { Request, Response, SignedIn }
 import server/private_rows { Private, Reader }
 import server/saved_state { Tx }
 import ./class { Class, Seat, Taker }
+import ./figures { figures_of }
 import ./game { Game }
 import ./refusal { BadOrder, NoBorehole, Refusal }
-import ./score { score_of }
 import ./standings { Standing }
 import ./state { database, State }
 
@@ -167,8 +167,8 @@ pub fn class_standings(state: State, viewer: Viewer, id: Str) -> List<Standing> 
   }
 
   found = class(state, viewer, id)
-  scores = found.seats.map(seat => unchecked_takers_game(state, seat).map(score_of))
-  standings.shown_to(viewer.player(), found, scores)
+  all_figures = found.seats.map(seat => unchecked_takers_game(state, seat).map(figures_of))
+  standings.shown_to(viewer.player(), found, all_figures)
 }
 
 pub fn trained_class(state: State, viewer: Viewer, id: Str) -> Class {

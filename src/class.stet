@@ -1,8 +1,8 @@
 // A trainer's class: its plateau, and a seat for each trainee.
 import server/store
+import ./figures { Figures }
 import ./plateau { Plateau }
 import ./refusal { Refusal }
-import ./score { Score }
 
 pub type Name = Text where 1 <= it.char_count() <= 40, "must have 1 to 40 characters"
 
@@ -10,7 +10,8 @@ pub type Name = Text where 1 <= it.char_count() <= 40, "must have 1 to 40 charac
 pub data Taker { player: Text, game: Text }
 
 // What's left of a seat's game once its taker's account is deleted.
-pub data Withdrawal { score: Score, is_after_closing: Bool }
+pub data Withdrawal { figures: Figures, is_after_closing: Bool }
+pub Withdrawal is store.Row { figures as "score" }  // That's its name in saved classes.
 
 // A seat that was withdrawn before figures were kept has no `withdrawal`.
 pub data Seat { name: Name, code: Text, taker: Taker?, withdrawal: Withdrawal? = none }
@@ -84,11 +85,11 @@ pub fn Class.take_seat(edit self, at: Int, take taker: Taker) {
 
 pub fn Class.close(edit self) { @is_closed = true }
 
-// `score` is that of the seat's game, which is about to be deleted.
-pub fn Class.withdraw(edit self, at: Int, score: Score) {
+// `figures` are those of the seat's game, which is about to be deleted.
+pub fn Class.withdraw(edit self, at: Int, figures: Figures) {
   require 0 <= at < @seats.size and @seats[at].withdrawal is none
 
-  @seats[at].withdrawal = Withdrawal { score, is_after_closing: @is_closed }
+  @seats[at].withdrawal = Withdrawal { figures, is_after_closing: @is_closed }
 }
 
 // Whether this is the same class, on the same plateau, with every code that was used and all the

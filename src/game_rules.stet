@@ -2,9 +2,9 @@
 import server/private_rows { Private }
 import ./access { Viewer, open_own_game }
 import ./class { Class, Withdrawal }
+import ./figures { figures_of }
 import ./game { Game }
 import ./plateau { Plateau }
-import ./score { score_of }
 import ./state { State }
 
 const max_games = 100
@@ -47,7 +47,7 @@ fn keeps_figures(class: Class, writer: Viewer, id: Str, deleted: Private<Game>) 
     if seat.is_taken_by(writer.player()) and seat.taker?.game == id {
       open_own_game(writer, deleted) is some(played)
         and seat.withdrawal
-          == Withdrawal { score: score_of(played), is_after_closing: class.is_closed }
+          == Withdrawal { figures: figures_of(played), is_after_closing: class.is_closed }
     } else {
       true
     }

@@ -3,9 +3,9 @@
 import error
 import ./access { Viewer, open_own_game }
 import ./class { Class, Seat, Taker, Withdrawal }
+import ./figures { figures_of }
 import ./game { Game }
 import ./game_rules
-import ./score { score_of }
 import ./state { State }
 
 // Uses up a code, and adds the game that it starts. Whoever has a code may use it.
@@ -46,7 +46,7 @@ pub spec fn is_withdrawn(state: State, viewer: Viewer, was: Class, now: Class) -
         open_own_game(viewer, stored) is some(played)
           and earlier.withdrawal is none
           and seat.withdrawal
-            == Withdrawal { score: score_of(played), is_after_closing: was.is_closed }
+            == Withdrawal { figures: figures_of(played), is_after_closing: was.is_closed }
           and seat == Seat { ..earlier, withdrawal: seat.withdrawal }
       } else {
         seat == earlier
@@ -62,7 +62,7 @@ fn withdraw_from(state: State, viewer: Viewer, edit joined: Class) {
   taker = joined.seats[at].taker else return
   stored = state.games.get(viewer.key(taker.game)) else return
   played = open_own_game(viewer, stored) else panic("a game is saved under its own player")
-  joined.withdraw(at, score_of(played))
+  joined.withdraw(at, figures_of(played))
 }
 
 // Call this just before the viewer's games are deleted. Run again afterward, it changes nothing.

@@ -19,9 +19,9 @@ type Fates = List<Fate> where it.size <= 8
 
 const any_plateau = plateau.seeded(0)
 
-fn scored(weeks_played: Int, profit: Int) -> Score {
+fn figures_with(weeks_played: Int, profit: Int) -> Figures {
   land = Land { open_plots: 0, restored_plots: 0 }
-  Score { weeks_played, profit, ships_on_grade: 0, land, boreholes_drilled: 0 }
+  Figures { weeks_played, profit, ships_on_grade: 0, land, boreholes_drilled: 0 }
 }
 
 // Seat number `at` is named "at", as is whoever takes it.
@@ -33,23 +33,23 @@ fn class_with(fates: [Fate], is_closed: Bool) -> Class {
       made.take_seat(at, Taker { player: "{at}", game: "game {at}" })
     }
 
-    if fate is :left_early(weeks, profit) { made.withdraw(at, scored(weeks, profit)) }
+    if fate is :left_early(weeks, profit) { made.withdraw(at, figures_with(weeks, profit)) }
   }
 
   if not is_closed { return made }
   made.close()
   for at, fate in fates {
-    if fate is :stayed(weeks, profit) { made.withdraw(at, scored(weeks, profit)) }
+    if fate is :stayed(weeks, profit) { made.withdraw(at, figures_with(weeks, profit)) }
   }
 
   made
 }
 
-// The score of the seat's game, if that hasn't been deleted.
-fn score_for(fate: Fate, is_closed: Bool) -> Score? {
+// The figures of the seat's game, if that hasn't been deleted.
+fn game_figures(fate: Fate, is_closed: Bool) -> Figures? {
   match fate {
-    :seated(weeks, profit) => scored(weeks, profit)
-    :stayed(weeks, profit) if not is_closed => scored(weeks, profit)
+    :seated(weeks, profit) => figures_with(weeks, profit)
+    :stayed(weeks, profit) if not is_closed => figures_with(weeks, profit)
     else => none
   }
 }
@@ -82,6 +82,6 @@ fn judged(fates: [Fate], is_closed: Bool) -> List<(Text, Int?)> {
 
 test "the standings agree with a plain model" (fates: Fates, is_closed: Bool) {
   shown =
-    shown_to("tia", class_with(fates, is_closed), fates.map(fate => score_for(fate, is_closed)))
+    shown_to("tia", class_with(fates, is_closed), fates.map(fate => game_figures(fate, is_closed)))
   expect shown.map(standing => (standing.name, standing.rank)) == judged(fates, is_closed)
 }

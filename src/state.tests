@@ -1,10 +1,10 @@
 // These tests break each rule in `State.rules` on purpose. The routes never do, so nothing else
 // would notice if a rule were weakened or removed.
 import ./class { Taker }
+import ./figures { Figures, figures_of }
 import ./grid { Plot }
 import ./ground { Grade, Ground }
 import ./plateau
-import ./score { Score }
 
 // Whether the rules let `user_id` make that edit to `before`.
 fn is_allowed(before: State, user_id: Str, make_edit: fn(edit State)) -> Bool {
@@ -195,14 +195,14 @@ test "a closed class stays closed, and its seats and games stay as they are" {
   }) != is_closed
 }
 
-const unplayed = score.score_of(Game(Moment.epoch()))
+const unplayed = figures_of(Game(Moment.epoch()))
 
-fn withdraw_bo(edit state: State, kept: Score) {
+fn withdraw_bo(edit state: State, kept: Figures) {
   _ = state.classes.update("c", class => class.withdraw(1, kept))
 }
 
 test "a class's game is only deleted if its seat keeps its true figures" {
-  kept = each(none, some(unplayed), some(Score { ..unplayed, boreholes_drilled: 1 }))
+  kept = each(none, some(unplayed), some(Figures { ..unplayed, boreholes_drilled: 1 }))
   expect is_allowed(bo_in_class(is_closed: each(false, true)), "bo", state => {
     if kept is some(figures) { withdraw_bo(edit state, figures) }
     state.games.remove(("bo", "bo"))
@@ -225,7 +225,7 @@ test "a seat isn't withdrawn while it has its game" {
 }
 
 test "a withdrawn seat never gains, changes or loses its figures" {
-  choices = [none, some(unplayed), some(Score { ..unplayed, profit: 1 })]
+  choices = [none, some(unplayed), some(Figures { ..unplayed, profit: 1 })]
   (kept, rewritten) = (each(choices), each(choices))
   var before = bo_in_class()
   before.games.remove(("bo", "bo"))

@@ -3,7 +3,7 @@ import ./grid { Plot }
 import ./ground { Grade, Ground }
 import ./work { Dig, Haul, Order, Replant }
 
-test "a score counts the ships that were on grade, and the land" {
+test "a game's figures count the ships that were on grade, and the land" {
   (plot, other) = (Plot { index: 0 }, Plot { index: 1 })
   digs: List<Order> = [
     :dig(Dig { plot, level: 0, to: :dump }),
@@ -25,6 +25,6 @@ test "a score counts the ships that were on grade, and the land" {
     _ = played.play(week, Ground(_ => [Grade { alumina: 46, silica: 2 }; 5]))
   }
 
-  expect score_of(played).ships_on_grade == 2
-  expect score_of(played).land == Land { open_plots: 2, restored_plots: 1 }
+  expect figures_of(played).ships_on_grade == 2
+  expect figures_of(played).land == Land { open_plots: 2, restored_plots: 1 }
 }
