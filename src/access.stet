@@ -167,8 +167,11 @@ pub fn class_standings(state: State, viewer: Viewer, id: Str) -> List<Standing> 
   }
 
   found = class(state, viewer, id)
-  all_figures = found.seats.map(seat => unchecked_takers_game(state, seat).map(figures_of))
-  standings.shown_to(viewer.player(), found, all_figures)
+  standings.shown_to(
+    viewer.player(),
+    found,
+    seat => unchecked_takers_game(state, seat).map(figures_of),
+  )
 }
 
 pub fn trained_class(state: State, viewer: Viewer, id: Str) -> Class {

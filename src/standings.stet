@@ -3,46 +3,64 @@ import json { Json }
 import ./class { Class, Seat }
 import ./figures as figures { Figures }
 
-// Ties share a rank, as in 1, 1, 3.
-fn rank_among(all_figures: [Figures?], own: Figures, is_closed: Bool) -> Int? {
-  claim (result is not none) == (own.weeks_played >= if is_closed { 11 } else { 12 })
+// What has become of a seat. The last is one that was withdrawn by a build that kept no figures.
+type Fate =
+  | empty
+  | seated(Figures)
+  | left_while_open(Figures)
+  | left_after_closing(Figures)
+  | left_without_figures
 
-  if not own.is_final(is_closed) { return none }
-  1 + all_figures.count(
-    each => each is some(other) and other.is_final(is_closed) and other.profit > own.profit
-  )
+// Only deleting an account can take a game away from its seat.
+fn fate_of(seat: Seat, of_game: Figures?) -> Fate {
+  if of_game is some(figures) { return :seated(figures) }
+  if seat.withdrawal is some(left) {
+    if left.is_after_closing { return :left_after_closing(left.figures) }
+    return :left_while_open(left.figures)
+  }
+
+  if seat.taker is none { :empty } else { :left_without_figures }
 }
 
-// Among finished games, more profit always means a better rank, and equal profit an equal one.
-pub proof fn ranks_follow_profit(
-  all_figures: [Figures?],
-  one: Figures,
-  other: Figures,
-  is_closed: Bool,
-) {
-  require all_figures.has(one) and all_figures.has(other)
-  claim if rank_among(all_figures, one, is_closed) is some(first)
-      and rank_among(all_figures, other, is_closed) is some(second) {
-    (first < second) == (one.profit > other.profit)
+fn Fate.figures(self) -> Figures? {
+  match self {
+    :seated(figures) | :left_while_open(figures) | :left_after_closing(figures) => figures
+    :empty | :left_without_figures => none
   }
 }
 
-// A seat that was withdrawn while its class was open has no part in the ranking.
-fn figures_to_rank(seat: Seat, figures: Figures?) -> Figures? {
-  if figures is none and seat.withdrawal?.is_after_closing == true {
-    return seat.withdrawal?.figures
+// Returns none if the seat has no part in the ranking.
+fn Fate.figures_to_rank(self) -> Figures? {
+  match self {
+    :seated(figures) | :left_after_closing(figures) => figures
+    :empty | :left_while_open(_) | :left_without_figures => none
   }
-
-  figures
 }
 
 pub type Status = empty | playing | finished | withdrawn
 
-// Only deleting an account can take a game away from its seat.
-fn status_of(seat: Seat, figures: Figures?, is_closed: Bool) -> Status {
-  match figures {
-    some(known) => if known.is_final(is_closed) { :finished } else { :playing }
-    none => if seat.taker is none { :empty } else { :withdrawn }
+fn Fate.status(self, is_closed: Bool) -> Status {
+  match self {
+    :empty => :empty
+    :seated(figures) => if figures.is_final(is_closed) { :finished } else { :playing }
+    :left_while_open(_) | :left_after_closing(_) | :left_without_figures => :withdrawn
+  }
+}
+
+// Ties share a rank, as in 1, 1, 3.
+fn rank_among(rivals: [Figures], own: Figures, is_closed: Bool) -> Int? {
+  claim (result is not none) == (own.weeks_played >= if is_closed { 11 } else { 12 })
+
+  if not own.is_final(is_closed) { return none }
+  1 + rivals.count(other => other.is_final(is_closed) and other.profit > own.profit)
+}
+
+// Among finished games, more profit always means a better rank, and equal profit an equal one.
+pub proof fn ranks_follow_profit(rivals: [Figures], one: Figures, other: Figures, is_closed: Bool) {
+  require rivals.has(one) and rivals.has(other)
+  claim if rank_among(rivals, one, is_closed) is some(first)
+      and rank_among(rivals, other, is_closed) is some(second) {
+    (first < second) == (one.profit > other.profit)
   }
 }
 
@@ -86,9 +104,8 @@ pub spec fn keeps_secrets(shown: [Standing], person: Str, class: Class) -> Bool 
   }
 }
 
-// `all_figures` has one for each seat, which is none if it has no game.
-pub fn shown_to(person: Str, class: Class, all_figures: [Figures?]) -> List<Standing> {
-  require all_figures.size == class.seats.size
+// `of_game` gives the figures of a seat's game, or none if it has no game.
+pub fn shown_to(person: Str, class: Class, of_game: pure fn(Seat) -> Figures?) -> List<Standing> {
   claim keeps_secrets(result, person, class)
 
   // Otherwise every seat is shown.
@@ -107,11 +124,11 @@ pub fn shown_to(person: Str, class: Class, all_figures: [Figures?]) -> List<Stan
   // A seat shows its game's figures, or else those that it kept. In a closed class, one with no
   // game has a rank just if it had finished, and was withdrawn after the closing.
   claim every standing in result {
-    any at, seat in class.seats {
+    any seat in class.seats {
       standing.name == seat.name
-        and standing.shows(all_figures[at] else seat.withdrawal?.figures)
-        and (standing.status is :playing | :finished) == (all_figures[at] is not none)
-        and if all_figures[at] is none and class.is_closed {
+        and standing.shows(of_game(seat) else seat.withdrawal?.figures)
+        and (standing.status is :playing | :finished) == (of_game(seat) is not none)
+        and if of_game(seat) is none and class.is_closed {
           (standing.rank is not none)
             == (seat.withdrawal is some(left)
               and left.is_after_closing
@@ -122,26 +139,28 @@ pub fn shown_to(person: Str, class: Class, all_figures: [Figures?]) -> List<Stan
 
   is_trainer = person == class.trainer
   sees_all = is_trainer or class.is_closed
-  to_rank =
-    List.filled_by(all_figures.size, at => figures_to_rank(class.seats[at], all_figures[at]))
+  fates = class.seats.map(seat => fate_of(seat, of_game(seat)))
+  rivals = fates.filter_map(fate => fate.figures_to_rank())
   var shown = List<Standing>()
   for at, seat in class.seats {
-    (figures, is_own) = (all_figures[at], seat.is_taken_by(person))
+    invariant keeps_secrets(shown, person, class)
+
+    (fate, is_own) = (fates[at], seat.is_taken_by(person))
     if not sees_all and not is_own { continue }
-    kept = figures else seat.withdrawal?.figures
+    figures = fate.figures()
     shown.push(Standing {
       name: seat.name,
       code: if is_trainer { seat.code } else { none },
-      status: status_of(seat, figures, class.is_closed),
-      game: if figures is not none and (is_trainer or is_own) { seat.taker?.game } else { none },
-      weeks_played: kept?.weeks_played,
-      profit: kept?.profit,
-      ships_on_grade: kept?.ships_on_grade,
-      open_plots: kept?.land.open_plots,
-      restored_plots: kept?.land.restored_plots,
-      boreholes_drilled: kept?.boreholes_drilled,
-      rank: if sees_all and to_rank[at] is some(own) {
-        rank_among(to_rank, own, class.is_closed)
+      status: fate.status(class.is_closed),
+      game: if fate is :seated(_) and (is_trainer or is_own) { seat.taker?.game } else { none },
+      weeks_played: figures?.weeks_played,
+      profit: figures?.profit,
+      ships_on_grade: figures?.ships_on_grade,
+      open_plots: figures?.land.open_plots,
+      restored_plots: figures?.land.restored_plots,
+      boreholes_drilled: figures?.boreholes_drilled,
+      rank: if sees_all and fate.figures_to_rank() is some(own) {
+        rank_among(rivals, own, class.is_closed)
       } else {
         none
       },

@@ -8,14 +8,14 @@ type Weeks = Int where 9 <= it <= 12
 
 // `withdrawn` is a seat from before figures were kept. A seat that `stayed` until the closing is
 // withdrawn after it, if there is one.
-type Fate =
+type History =
   | empty
   | withdrawn
   | seated(Weeks, Profit)
   | left_early(Weeks, Profit)
   | stayed(Weeks, Profit)
 
-type Fates = List<Fate> where it.size <= 8
+type Histories = List<History> where it.size <= 8
 
 const any_plateau = plateau.seeded(0)
 
@@ -25,29 +25,29 @@ fn figures_with(weeks_played: Int, profit: Int) -> Figures {
 }
 
 // Seat number `at` is named "at", as is whoever takes it.
-fn class_with(fates: [Fate], is_closed: Bool) -> Class {
-  trainees: List<(Name, Text)> = List.filled_by(fates.size, at => ("{at}", "code {at}"))
+fn class_with(histories: [History], is_closed: Bool) -> Class {
+  trainees: List<(Name, Text)> = List.filled_by(histories.size, at => ("{at}", "code {at}"))
   var made = Class("tia", Moment.epoch(), "January", any_plateau, trainees)
-  for at, fate in fates {
-    if fate is not :empty {
+  for at, history in histories {
+    if history is not :empty {
       made.take_seat(at, Taker { player: "{at}", game: "game {at}" })
     }
 
-    if fate is :left_early(weeks, profit) { made.withdraw(at, figures_with(weeks, profit)) }
+    if history is :left_early(weeks, profit) { made.withdraw(at, figures_with(weeks, profit)) }
   }
 
   if not is_closed { return made }
   made.close()
-  for at, fate in fates {
-    if fate is :stayed(weeks, profit) { made.withdraw(at, figures_with(weeks, profit)) }
+  for at, history in histories {
+    if history is :stayed(weeks, profit) { made.withdraw(at, figures_with(weeks, profit)) }
   }
 
   made
 }
 
 // The figures of the seat's game, if that hasn't been deleted.
-fn game_figures(fate: Fate, is_closed: Bool) -> Figures? {
-  match fate {
+fn game_figures(history: History, is_closed: Bool) -> Figures? {
+  match history {
     :seated(weeks, profit) => figures_with(weeks, profit)
     :stayed(weeks, profit) if not is_closed => figures_with(weeks, profit)
     else => none
@@ -55,8 +55,8 @@ fn game_figures(fate: Fate, is_closed: Bool) -> Figures? {
 }
 
 // Returns none if the seat isn't ranked.
-fn final_profit(fate: Fate, is_closed: Bool) -> Int? {
-  match fate {
+fn final_profit(history: History, is_closed: Bool) -> Int? {
+  match history {
     :seated(12, profit) | :stayed(12, profit) => profit
     :seated(11, profit) | :stayed(11, profit) if is_closed => profit
     else => none
@@ -64,24 +64,26 @@ fn final_profit(fate: Fate, is_closed: Bool) -> Int? {
 }
 
 // Hands out the places as a judge would: each profit in turn from the top, and then everyone else.
-fn judged(fates: [Fate], is_closed: Bool) -> List<(Text, Int?)> {
+fn judged(histories: [History], is_closed: Bool) -> List<(Text, Int?)> {
   var listed = List<(Text, Int?)>()
   for profit in reverse -1..3 {
     place = listed.size + 1
-    for at, fate in fates {
-      if final_profit(fate, is_closed) == profit { listed.push(("{at}", place)) }
+    for at, history in histories {
+      if final_profit(history, is_closed) == profit { listed.push(("{at}", place)) }
     }
   }
 
-  for at, fate in fates {
-    if final_profit(fate, is_closed) is none { listed.push(("{at}", none)) }
+  for at, history in histories {
+    if final_profit(history, is_closed) is none { listed.push(("{at}", none)) }
   }
 
   listed
 }
 
-test "the standings agree with a plain model" (fates: Fates, is_closed: Bool) {
-  shown =
-    shown_to("tia", class_with(fates, is_closed), fates.map(fate => game_figures(fate, is_closed)))
-  expect shown.map(standing => (standing.name, standing.rank)) == judged(fates, is_closed)
+test "the standings agree with a plain model" (histories: Histories, is_closed: Bool) {
+  shown = shown_to("tia", class_with(histories, is_closed), seat => {
+    game_figures(histories[seat.name.to_int() else panic("a seat's name is its number")], is_closed)
+  })
+
+  expect shown.map(standing => (standing.name, standing.rank)) == judged(histories, is_closed)
 }
