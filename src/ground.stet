@@ -9,6 +9,13 @@ pub type Percent = Hundredths where 0 <= it <= 100
 // A refinery wants much alumina and little silica.
 pub data Grade is Json { alumina: Percent, silica: Percent }
 
+// Rock that's this good is worth blending. The map counts it, and a plateau needs enough of it.
+pub const ore_cutoff = Grade { alumina: 42, silica: 5 }
+
+pub fn Grade.is_ore(self) -> Bool {
+  @alumina >= ore_cutoff.alumina and @silica <= ore_cutoff.silica
+}
+
 pub const topsoil_grade = Grade { alumina: 15, silica: 40 }
 
 // The grades of one plot's rock, from level 1 down.

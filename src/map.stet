@@ -2,10 +2,7 @@
 import ./estimate
 import ./game { Game }
 import ./grid { Plot, columns, rows }
-import ./ground { Grade, Ground }
-
-// Rock that's this good is worth blending. It's only a guide for the eye.
-const cutoff = Grade { alumina: 42, silica: 5 }
+import ./ground { Ground, ore_cutoff }
 
 const cell_width = 5
 
@@ -26,7 +23,7 @@ pub fn draw(game: Game) -> Text {
   """
     {lines.join("\n")}
 
-    1-5   blocks left that are estimated at {cutoff.alumina}% alumina or more, and {cutoff.silica}% silica or less
+    1-5   blocks left that are estimated at {ore_cutoff.alumina}% alumina or more, and {ore_cutoff.silica}% silica or less
     .     no such blocks      ?     no samples yet
     *     sampled             +     borehole ordered
     [ ]   open pit            farm  restored
@@ -53,6 +50,5 @@ fn cell(game: Game, estimated: Ground?, plot: Plot) -> Text {
 }
 
 fn ore_blocks(estimated: Ground, plot: Plot, depth: Int) -> Int {
-  estimated.core(plot)[max(depth - 1, 0)..]
-    .count(grade => grade.alumina >= cutoff.alumina and grade.silica <= cutoff.silica)
+  estimated.core(plot)[max(depth - 1, 0)..].count(grade => grade.is_ore())
 }

@@ -101,12 +101,13 @@ fn are_well_placed(lenses: [Lens]) -> Bool {
   true
 }
 
+const min_ore_blocks = 60
+const max_ore_blocks = 120
+
 // Ore is scarce, but there's enough for every ship.
 fn has_fair_ore(invented: Ground) -> Bool {
-  ore = grid.all_plots().flat_map(
-    plot => invented.core(plot).filter(grade => grade.alumina >= 42 and grade.silica <= 5)
-  )
-  60 <= ore.size <= 120 and fills_every_ship(ore)
+  ore = grid.all_plots().flat_map(plot => invented.core(plot).filter(grade => grade.is_ore()))
+  min_ore_blocks <= ore.size <= max_ore_blocks and fills_every_ship(ore)
 }
 
 // Whether the best of these blocks make one heap that's big enough for all the ships, and on grade

@@ -34,6 +34,9 @@ pub Survey is store.Row
 
 pub fn Survey.new() -> Survey { Survey { days_passed: 0, boreholes: [] } }
 
+// A hole is drilled, and paid for, once its week has been played. Its result may not be back.
+fn Survey.has_drilled(self, hole: Borehole) -> Bool { hole.drilled_on <= @days_passed }
+
 // Books the rig's next free day.
 pub fn Survey.order(edit self, plot: Plot) -> Borehole {
   claim @days_passed == old @days_passed
@@ -53,8 +56,7 @@ pub spec fn Survey.can_cancel(self, plot: Plot) -> Bool {
   any hole in @boreholes { hole.plot == plot and hole.drilled_on > @days_passed }
 }
 
-// Strikes off a hole that the rig hasn't reached, and moves each later one up a day. One that's
-// been drilled has been paid for, even if its result isn't back.
+// Strikes off a hole that the rig hasn't reached, and moves each later one up a day.
 pub fn Survey.cancel(edit self, plot: Plot) {
   claim @days_passed == old @days_passed
   claim if fails { @boreholes == old @boreholes }
@@ -72,7 +74,7 @@ pub fn Survey.cancel(edit self, plot: Plot) {
     == (old @boreholes).filter(hole => hole.drilled_on <= @days_passed)
 
   at = @boreholes.find_where(hole => hole.plot == plot) else fail NoBorehole {}
-  if @boreholes[at].drilled_on <= @days_passed { fail Refusal.too_late_to_cancel }
+  if @has_drilled(@boreholes[at]) { fail Refusal.too_late_to_cancel }
 
   moved_up = @boreholes[at + 1..].map(hole => Borehole { ..hole, drilled_on: hole.drilled_on - 1 })
   @boreholes = @boreholes[..at] + moved_up
@@ -142,9 +144,7 @@ fn Survey.cancels_one_of(self, earlier: Survey) -> Bool {
     }
 }
 
-pub fn Survey.drilled_count(self) -> Int {
-  @boreholes.count(hole => hole.drilled_on <= @days_passed)
-}
+pub fn Survey.drilled_count(self) -> Int { @boreholes.count(hole => @has_drilled(hole)) }
 
 // The results that have come back.
 pub fn Survey.samples(self) -> List<Sample> {

@@ -66,13 +66,18 @@ spec fn is_entry(move: Move, week: Week, order: Order, ground: Ground) -> Bool {
   }
 }
 
+// Whether the land changed just as the ledger says: one more plot is restored for each new entry
+// that spreads topsoil, and one more is stripped for each that digs it. Bonds are charged from the
+// ledger, so this is what makes them match the land.
 pub spec fn tracks_land(before: Mine, after: Mine) -> Bool {
-  after.restored_count() - after.stock.ledger.count(move => move.to is :field(_))
-      == before.restored_count() - before.stock.ledger.count(move => move.to is :field(_))
-    and after.stripped_count()
-        - after.stock.ledger.count(move => move.from is :block(dug) and dug.level == 0)
-      == before.stripped_count()
-        - before.stock.ledger.count(move => move.from is :block(dug) and dug.level == 0)
+  after.restored_count() - before.restored_count() == replantings(after) - replantings(before)
+    and after.stripped_count() - before.stripped_count() == strippings(after) - strippings(before)
+}
+
+spec fn replantings(mine: Mine) -> Int { mine.stock.ledger.count(move => move.to is :field(_)) }
+
+spec fn strippings(mine: Mine) -> Int {
+  mine.stock.ledger.count(move => move.from is :block(dug) and dug.level == 0)
 }
 
 // If an order is refused, those before it stay done, so try a new schedule on a copy of the mine.
