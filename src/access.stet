@@ -31,7 +31,11 @@ pub fn writer_for(tx: Tx) -> Viewer {
   Viewer { reader: private_rows.read_as(tx.user_id) }
 }
 
-pub fn Viewer.player(self) -> Str { @reader.owner }
+pub fn Viewer.player(self) -> Str {
+  claim result == @reader.owner  // The store's rules rely on this, as the handlers do.
+
+  @reader.owner
+}
 
 // The key of one of the viewer's games.
 pub fn Viewer.key(self, id: Str) -> (Text, Text) { (@player(), id) }
