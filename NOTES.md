@@ -20,7 +20,7 @@ None.
 14. Deleting an account never hides from the trainer how much its seat drilled.
 
 ## Other rules that a player would notice
-- A plot is drilled at most once. A borehole whose result would come after the rains is refused.
+- A borehole whose result would come after the rains is refused.
 - Boreholes and estimates describe the ground as it was before any digging.
 - A dug block isn't a sample. Its real grade is reported, but estimates use boreholes alone.
 - A report's estimates are those from the start of its week.
@@ -33,14 +33,12 @@ None.
 - A blend's alumina is shown rounded down and its silica rounded up, so a cargo that looks on grade is.
 - A change to the schedule is refused if it would break a later week. A week with no orders is played idle.
 - There's no budget, so the profit can be negative. Whatever is left in stockpiles at the rains earns nothing.
-- Days aren't real days. Each game has its own calendar, which its player moves on a week at a time.
 - After five wrong passwords, a try at deleting the account may have to wait, or get 429. A body that's JSON but not an object, such as `[]`, gets 415 if it's sent as JSON. One that's sent as `text/plain` is read as a JSON object or a form, so a bare password gets 403. No refusal deletes anything.
-- Anyone who can reach the server may join, with any number of accounts, and may play again. A new game starts with no samples.
 - A game needn't outlast a change to the rules. If a later build makes an order's rule stricter, a saved schedule that breaks it gets 500 when it's forecast or played, until its player replaces that week.
 - A class's names are kept and compared as they were sent, so "Ann" and "ann" are different. Their length is in Unicode characters.
 - The limit of 20 classes counts closed ones, but not deleted ones.
 - A seat's own refusals come before the limit of 100 games. In a closed class's game, `class_closed` comes before any refusal by the rules of play, and before the 404 for a plot with no borehole. A path that names no plot at all, such as K1, always gets 404.
-- A class's lenses have the sizes and ores of the practice plateau's. They don't overlap, and each one's center is at least a plot away from all three of the practice plateau's.
+- A class's lenses have the sizes and ores of the practice plateau's. They don't overlap, and each one's center is at least a plot away from all three of the practice plateau's. Some plots have ore far more often than others.
 - One person can hold two seats in a class, with two accounts and two codes. The trainer sees that each seat is taken, and all of its boreholes, or just their number once it's withdrawn.
 - A class that was closed by a build that needed 12 weeks ranks its games of 11 too. That changes its ranks once, on the upgrade, which is the only exception to rule 11.
 - A seat that was withdrawn by a build that kept no figures has nulls and no rank, even if its class had closed by then.

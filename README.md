@@ -1,18 +1,28 @@
 # Drill, Dig and Replant
 
-A mine planning game, served as a JSON API. A player gets an invented bauxite plateau and twelve weeks before the rains. They drill to find the ore, then dig and blend it to fill five ships, and return the land to farming. The score is the profit. Practice games all share one plateau, and a trainer can run a class on a new one.
+Drill, Dig and Replant is a game for trainee mine planners, which is served as a JSON API. You get an invented bauxite plateau and twelve weeks before the rains. You drill to find the ore, dig and blend it to fill five ships, and return the land to farming. Your score is your profit. You can practice alone, or a trainer can have a whole class compete on a new plateau.
+
+## Running the server
+Build it with the Stet toolchain, and start it:
 
     stet build
     tmp/main
 
-It listens on 127.0.0.1:8080 and saves in data/. HOST, PORT and DATA change those, and HOSTS lists the names that it answers to.
+It listens on 127.0.0.1:8080, and saves its data in the folder data/. The environment variables `HOST`, `PORT` and `DATA` change those. If players reach it by a host name, list that name in `HOSTS`.
+
+If you run it for other people, you should know these things:
+- **Anyone who can reach the server can join,** with any number of accounts, and can fill its memory or its disk. Other players' writes then get 507, and no route lets you remove someone else's account. So keep it on a network that you trust.
+- **`GET /healthz` doesn't cover saving.** It can answer 200 while every write fails, so watch the log too.
+- **Stop the server before you restore its data.** If its folder is replaced while it runs, a write can be lost, and later ones fail until it's restarted.
+- **An older build may refuse data that a newer one has saved.** So before you upgrade, stop the server and copy its folder.
 
 ## A first game
-This uses curl and jq, and gives away two of the plots that have ore.
+Leave the server running, and paste this into another shell. It needs curl 7.82 or later, and jq. It plays three weeks of a practice game, and gives away two of the plots that have ore.
 
 ```sh
 U=http://127.0.0.1:8080
-TOKEN=$(curl -s $U/join --json '{"name": "aissatou", "password": "a long password"}' | jq -r .token)
+sign_up() { curl -s $U/join --json "{\"name\": \"$1\", \"password\": \"a long password\"}" | jq -r .token; }
+TOKEN=$(sign_up aissatou)
 api() { curl -s -H "Authorization: Bearer $TOKEN" "$@"; }
 G=$U/games/$(api -X POST $U/games | jq -r .id)
 
@@ -39,8 +49,12 @@ api -X POST $G/weeks/2/play | jq .dug
 api -X POST $G/weeks/3/play | jq .outcome
 ```
 
+A name can only join once. To come back later, send the same name and password to `/login`.
+
 ## The rules
-**The plateau** has 80 plots, A1 to J8, of a quarter of a hectare each. A plot has 1,000 tons of topsoil at level 0, over five blocks of rock of 10,000 tons. Only the rock's grade is hidden. Good ore is high in alumina and low in silica, which are given in percent.
+**Time** passes only when you play a week. Each game has its own calendar, of twelve weeks of seven days.
+
+**The plateau** has 80 plots, A1 to J8, of a quarter of a hectare each. A plot has 1,000 tons of topsoil at level 0, over five blocks of rock of 10,000 tons. Only the rock's grade is hidden. Good ore is high in alumina and low in silica, which are given in percent. All practice games are on the same plateau, and each starts with no samples.
 
 **Boreholes** cost $20,000, in the week that they're drilled. The rig drills one a day, in the order that you ask. Three days later the result gives the grade of all five blocks. Other plots are estimated from your results, level by level, with weights that fall with the fourth power of distance.
 
@@ -72,12 +86,24 @@ On the practice plateau, it's possible to fill every ship, restore every plot an
 ## Classes
 Any player can train up to 20 classes, of 1 to 40 trainees with different names. Every name has 1 to 40 characters.
 
+This example goes on in the same shell. Aissatou starts a class, and hands Ann her code. Ann joins, takes her seat and plays a week. Aissatou then closes the class, and looks at the real ground.
+
 ```sh
-api $U/classes --json '{"name": "January", "trainees": ["Ann", "Bob"]}' | jq '.seats[] | {name, code}'
-api $U/seats --json '{"code": "…"}'   # as Ann, with her code
+CLASS=$(api $U/classes --json '{"name": "January", "trainees": ["Ann", "Bob"]}')
+C=$U/classes/$(echo "$CLASS" | jq -r .id)
+CODE=$(echo "$CLASS" | jq -r '.seats[0].code')
+
+ANNS_TOKEN=$(sign_up ann)
+as_ann() { curl -s -H "Authorization: Bearer $ANNS_TOKEN" "$@"; }
+ANNS_GAME=$U/games/$(as_ann $U/seats --json "{\"code\": \"$CODE\"}" | jq -r .id)
+as_ann $ANNS_GAME/boreholes --json '{"plot": "C3"}'
+as_ann -X POST $ANNS_GAME/weeks/1/play | jq .outcome.earned
+
+api -X POST $C/close | jq '.seats[] | {name, status, profit}'
+api $C/plateau | jq '.plots[0]'
 ```
 
-**Its plateau** is invented when it starts. That has three lenses in new places, 60 to 120 blocks with alumina at least 42 and silica at most 5, and ore enough to blend all five cargoes at grade.
+**A class's plateau** is invented when the class starts. It has three lenses of ore in new places, 60 to 120 blocks with alumina at least 42 and silica at most 5, and ore enough to blend all five cargoes at grade.
 
 **A code** starts one game on that plateau, ever, and the game's summary has the `class`. An unknown code gets 404. Otherwise a refusal is the first of `class_closed`, `own_class`, `seat_taken` and `already_seated`, and doesn't use the code up. A class's game can't be deleted (`in_a_class`), except with its player's account.
 
@@ -121,64 +147,33 @@ Whatever the rules refuse gets 409 and changes nothing, as in `{"error":"block_i
 
 To retry a write to a game or a class safely, send it with an `idempotency-key` header. Once a write has been saved, a repeat under its key isn't done again for a day, and gets the same reply. If that reply was over 2,000 bytes, as most schedules, larger classes and long lists of boreholes are, the repeat gets 409 `already_done`. That means that the write was saved, so `GET` the schedule, the report, the boreholes or the class. A write that was refused isn't remembered, so its repeat is tried afresh, and may succeed.
 
-## What's proved, and what's tested
-These are proved for every call that doesn't panic. The proofs trust the store, the sign-in and the library that turns a reply into JSON. That a route passes a request on to the game as it was sent, and saves the game that comes back, is only tested. Where a rule below says that something is accepted, a closed class still refuses it.
+## What's proved
+The compiler proves these for every call that doesn't panic. The proofs trust Stet's store, its sign-in and its JSON library. `stet prove --list-claims` gives their exact terms.
 
-**Digging and tons**
-- Each plot's blocks leave the ground from the top down, once each, and never from under backfill or replanted soil.
-- Each place holds the tons, alumina and silica that the ledger sent there, less what it took away. All places together hold what the ledger says was dug.
-- Playing a week adds one ledger entry for each of its orders, and no others. A dug block is entered and reported with the place that it went to and its real grade on that game's plateau, and a haul takes its fair share of a heap's alumina and silica, to within 100 grams of each.
+- **Digging.** Each plot's blocks leave the ground from the top down, once each, and never from under backfill or replanted soil.
+- **Tons.** Each place holds just what the ledger sent there, less what it took away. All places together hold what was dug.
+- **Schedules.** Unless its class is closed, a game accepts a schedule just when it changes no week that's been played and every order in the rest of the season follows the rules. The build that accepted an order never refuses it when its week comes.
+- **Boreholes.** The rig drills at most one hole a day, and no plot twice. A result is the real ground, and never comes early. A canceled hole costs nothing and gives no result.
+- **The hidden ground.** A game's estimates come from its own results alone. A week's report depends on no ground but the blocks that it digs and the results that it brings.
+- **Land.** A plot only counts as restored if it's backfilled and its own saved topsoil is on top.
+- **Ships.** A cargo is paid for just when it meets its ship's grade, and the fine is for just the tons that the ship didn't get at that grade.
+- **The past.** No write changes a game's plateau, its reports, its ledger's entries or a hole that's been drilled, though the whole game can be deleted.
+- **Access.** Only its player can change a game. It's only read for its player, for its class's trainer, or for that class's standings. An account is only deleted once its password has been confirmed.
+- **Classes.** A seat is taken at most once, along with a new game on its class's plateau. Only the trainer closes or deletes a class, and a closed one never reopens. The figures that a withdrawn seat has kept never change.
+- **Standings.** They show a trainee no code and nobody else's game id. Until the class closes, they show a trainee no rank and no other seat.
 
-**The schedule**
-- A change is accepted just when it names no week that's been played, and every order in the rest of the season is allowed by the rules above (src/playable.stet). No hidden grade has any say in that.
-- No order in a saved schedule is refused when its week is played or forecast, whatever the ground. That doesn't cover a schedule that was saved by a build with looser rules. That nothing else panics, such as a sum that overflows, is only tested.
+## What's only tested
+Everything else is only tested, including these:
 
-**The rig**
-- It drills at most one hole a day, and no plot twice. A new hole goes after all the others, and no write changes their order.
-- Canceling is accepted just when that plot has a hole whose week hasn't been played. That hole leaves the list, each later one moves up a day, and nothing else in the game changes. A refusal leaves the boreholes as they were.
-- A week that's played pays for just the listed holes whose days are in it, and only listed holes give samples. So a canceled hole is never charged for, and gives no result.
+- The numbers in the code are the ones on this page, and nothing panics.
+- Each route passes on what it was sent, including a password, and saves what comes back.
+- The costs of digging and hauling, the profit and the forecasts agree with a plain model over random seasons. The map, and the distances behind the estimates, are checked on examples.
+- The right class is found for a game or a code. The rules that a closed class's games can't change, and that a deleted game leaves its figures on its seat, depend on that.
+- Each seat is shown with its own game's figures, at the right rank and in the right order. Leaving a closed class changes no rank.
+- No reply tells a stranger, or a classmate in an open class, what you've drilled or dug. How long a reply takes isn't covered.
+- The limits of 100 games and 20 classes hold, and each new plateau has enough ore. The server also checks these as it runs.
+- The practice plateau can be won, and data from earlier builds still opens.
+- Races, crashes and disk failures lose no saved write, and one that's repeated under its key isn't done twice.
 
-**Estimates, and the hidden ground**
-- A borehole has its result once it's due and never before, and the result is the real ground there. A game's samples are all of its results that are due, and nothing else.
-- Once a plot's result is back, that's its estimate. Any other plot's is the weighted mean of all the game's samples at that level, to the nearest hundredth, and is within their range. The distances behind the weights are only tested.
-- The estimates that a player is sent come from the samples of the game that they asked for. So do those behind its map and its forecasts, and those in a report, which are from the start of that week. How the map is drawn and what a forecast adds up to are only tested.
-- A week gives the same game and the same report on any two plateaus that agree on the blocks that it digs and the results that it brings (src/privacy.stet). This says nothing of how long a request takes.
-
-**Land and money**
-- A plot that counts as restored is backfilled, has had its own saved topsoil spread on it, and hasn't been dug or filled since.
-- A report and a game's summary count just those plots as restored, and every other stripped plot as open. A week takes one bond for each plot that it strips, and returns one for each that it restores.
-- A week's sales are its ship's cargo at that ship's price if the cargo meets the grade, and otherwise nothing. The fine is for just the tons that the ship didn't get at its grade. The report shows that same cargo, and says truly whether it was on grade.
-
-**Games**
-- Only the next week can be played, and playing it adds one report. That it leaves the later weeks' orders alone is only tested.
-- No write changes a game's plateau, reports, ledger entries or results, or a borehole that's been drilled, or adds an entry or a borehole to a week that's over. Deleting the whole game is allowed.
-- A saved game can only be read for its own player, for the trainer of a class in which it has a seat, or for the standings of a class that the caller belongs to. A write can only change the caller's games.
-
-**Accounts**
-- An account is only deleted by `DELETE /me`, once the sign-in has confirmed that account's password. That it's the password from that request, and that a refusal gets 403, is only tested.
-
-**Classes**
-- A seat is only ever taken along with a new game of the caller's, on the class's plateau. It's the seat whose code was sent, and no write frees it or gives it to anyone else.
-- A class's trainer, plateau and codes never change. The trainer's account has no seat in it, and no account has two. A person with a second account and a spare code can still take one.
-- Only its trainer starts, closes or deletes a class. A closed class never reopens or gains a trainee.
-- No write edits a game while its class is closed. Finding a game's class, or a code's, is only tested.
-- No write deletes a class's game without leaving its figures on its seat, and whether the class had closed. A seat only gains those as its own game is deleted, and they never change.
-- A seat is shown with its game's figures, or else with those that it kept. `boreholes_drilled` counts just the holes in the weeks that were played, and is never less than the number of results.
-- The standings give a trainee no code, and nobody else's game id. While the class is open, they give no rank, and no name but the trainee's own. It's only tested that a seat's figures are read from its own game, and that a reply about a class gives away nothing beyond these standings.
-- The debrief shows just the ground of a closed class that the caller belongs to.
-- A game is shown as finished just when it has played 12 weeks, or 11 in a closed class. Wherever ranks are shown, each finished game has one, and no other game does.
-- In a closed class, a withdrawn seat has a rank just if it had finished and left after the closing. That its leaving then changes no rank or place, and that one which left earlier affects nobody's, is only tested.
-- Of two finished games, the one with more profit has the better rank, and equal profits have the same. Putting the right rank on each seat, and the seats in order, is only tested.
-
-The compiler checks that only the route that plays a week and the debrief can look inside a real plateau. The rules on a game's past, on whose games a write changes, on how a class changes and on what a deleted game leaves are also checked at run time, on every write. The limits of 100 games and 20 classes are only checked there, and so is the rule that a new game on an invented plateau has a seat. Each invented plateau's ore is checked before it's used.
-
-The rest is only tested:
-- That the numbers in the code are the ones on this page, including each ship's week, size, grade and price.
-- The costs of digging and hauling, a week's total, the profit, that a new hole gets the rig's next free day, and the forecasts. These are compared with a plain model over random seasons, along with every place's grade, the ledger and each ship's pay. Some seasons revise any week under the later ones, and some cancel boreholes.
-- That the practice plateau doesn't change, that a season on it can be won, that a game from before there were classes still opens and plays, and that classes from before seats kept their figures follow today's rules.
-- That the check of a plateau's ore is right, where its lenses go, and that plateaus and codes differ. Both come from the system's random numbers.
-- The order of a seat's refusals, that a class's game can't be deleted, and what else deleting a class or an account leaves.
-- The rest of each reply, such as the list of games, the boreholes, the ledger and what each place holds.
-- That no reply tells a classmate in an open class, or a stranger, anything of your game. The reply to joining shows the time, which the size of anyone's write can move by a millisecond. So it's only tested to hide which of two plots you drilled, when both take as many bytes to store.
-- That a write stores little beside its game, and that its repeat isn't done again once it's been saved.
-- Requests that race, and crashes and disk failures while a week is played, a borehole is canceled, a seat is taken or a trainee leaves.
+## Working on it
+`stet test` runs the tests, and `stet prove` checks the proofs. AGENTS.md says where things are, and NOTES.md lists the rules that must always hold and the finer points of play.

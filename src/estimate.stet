@@ -30,6 +30,7 @@ spec fn is_estimate(grade: Grade, samples: [Sample], plot: Plot, at: CoreIndex) 
   }
 }
 
+// This shares `distance_squared` with the code, so the proof doesn't cover that.
 spec fn weight_between(a: Plot, b: Plot) -> Int {
   squared = a.distance_squared(b)
   neighbor_weight / max(squared * squared, 1)

@@ -1,5 +1,5 @@
 // Drill, Dig and Replant: a mine planning game, served over HTTP. NOTES.md lists the rules that
-// must always hold, and README.md says what checks each of them.
+// must always hold, and README.md says what's proved and what's only tested.
 
 import cores
 import settings

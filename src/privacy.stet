@@ -1,4 +1,5 @@
 // Proves that a game learns nothing of the ground that its player hasn't seen. Nothing calls this.
+// It says nothing of how long a request takes.
 import ./calendar { Week }
 import ./game { Game, Report }
 import ./ground { Ground }

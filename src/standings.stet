@@ -56,6 +56,7 @@ fn rank_among(rivals: [Figures], own: Figures, is_closed: Bool) -> Int? {
 }
 
 // Among finished games, more profit always means a better rank, and equal profit an equal one.
+// This doesn't say that `shown_to` passes the right rivals, which standings.tests checks.
 pub proof fn ranks_follow_profit(rivals: [Figures], one: Figures, other: Figures, is_closed: Bool) {
   require rivals.has(one) and rivals.has(other)
   claim if rank_among(rivals, one, is_closed) is some(first)

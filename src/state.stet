@@ -48,7 +48,8 @@ pub type State {
 pub State is store.Tables
 
 // A game doesn't name its class, so deleting a class frees its games without changing them.
-// Unlike the index's `find`, this doesn't copy the class.
+// Unlike the index's `find`, this doesn't copy the class. No claim says which games the index has,
+// so the proofs of the rules that call this take its answer as given.
 pub fn State.class_id_of(self, game_id: Str) -> Text? {
   @classes.all_with_key(it => it.game, game_id).keys().first()
 }
