@@ -70,14 +70,12 @@ spec fn is_entry(move: Move, week: Week, order: Order, ground: Ground) -> Bool {
 // that spreads topsoil, and one more is stripped for each that digs it. Bonds are charged from the
 // ledger, so this is what makes them match the land.
 pub spec fn tracks_land(before: Mine, after: Mine) -> Bool {
-  after.restored_count() - before.restored_count() == replantings(after) - replantings(before)
-    and after.stripped_count() - before.stripped_count() == strippings(after) - strippings(before)
-}
-
-spec fn replantings(mine: Mine) -> Int { mine.stock.ledger.count(move => move.to is :field(_)) }
-
-spec fn strippings(mine: Mine) -> Int {
-  mine.stock.ledger.count(move => move.from is :block(dug) and dug.level == 0)
+  replants_before = before.stock.ledger.count(move => move.to is :field(_))
+  replants_after = after.stock.ledger.count(move => move.to is :field(_))
+  strips_before = before.stock.ledger.count(move => move.from is :block(dug) and dug.level == 0)
+  strips_after = after.stock.ledger.count(move => move.from is :block(dug) and dug.level == 0)
+  after.restored_count() - before.restored_count() == replants_after - replants_before
+    and after.stripped_count() - before.stripped_count() == strips_after - strips_before
 }
 
 // If an order is refused, those before it stay done, so try a new schedule on a copy of the mine.
